@@ -1,0 +1,26 @@
+# Notes
+
+## Open questions
+1. **Are earlier ratios used as recorded, or at the boat's current rating?** SPEC.md corrects each
+   time "by the boat's current rating", and the keeper reads that as covering the earlier races in
+   the trimmed mean too: ratio × rating then ÷ rating now. Used as recorded, one good result is paid
+   for again in every race that it stays recent, and a boat that always sails the same time swings
+   about 4% either side of its fair rating for ever.
+2. **What is "the fleet" that a boat is compared with?** The median corrected time of the boats that
+   finished. With a mean, one boat's broken mast would move every other boat's ratio.
+3. **Is the cap an amount or a share of the rating?** An amount, in parts per million, so a cap of
+   20000 lets 900000 move to anywhere from 880000 to 920000.
+4. **Can a race be undone when others came after it?** Only by undoing those first. They were scored
+   with the ratings that it gave, so nothing else restores every rating exactly.
+5. **What if a boat has too few ratios to trim?** Its rating stays as it is until it has more than
+   twice the trim, since dropping fewer would let an outlier through.
+
+## What must always hold
+1. No race moves my rating by more than the club's cap, up or down.
+2. If I didn't finish, or didn't race, my rating stays as it was.
+3. A broken mast doesn't swing my rating: exactly the configured number of my highest and lowest
+   ratios are dropped before the rest are averaged.
+4. Undoing a race puts every rating back to exactly what it was.
+5. After a crash, every race that I was told is saved is still there, with the same ratings, and the
+   one that I was entering is there whole or not at all.
+6. No race counts twice, even if I enter it again after a crash.
