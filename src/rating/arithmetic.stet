@@ -1,0 +1,122 @@
+// The arithmetic of handicaps, all in integers. Every division rounds to the nearest, halves up.
+pub module
+
+// A rating or a ratio of exactly 1, in parts per million.
+pub const unity = 1_000_000
+
+// What a boat's elapsed time is multiplied by, in parts per million. A faster boat has a higher
+// one.
+pub type Rating = Int where it >= 1, "has to be at least 1"
+
+// The fleet's corrected time over a boat's, in parts per million. Above unity, the boat beat the
+// fleet.
+pub type Ratio = Int where it >= 0
+
+// The most that one race may add to a rating or take from it, in parts per million.
+pub type Cap = Int where it >= 0, "can't be negative"
+
+pub type Count = Int where it >= 0, "can't be negative"
+pub type Seconds = Int where it >= 1
+
+// Seconds times parts per million are microseconds, so a corrected time is never rounded.
+pub type Microseconds = Int where it >= 1
+
+// A result doesn't fit in 64 bits, which takes a time or a rating that no real boat has.
+pub data Overflow {}
+
+// Says that `quotient` is `dividend / divisor` to the nearest integer, with a half rounded up.
+pub spec fn is_rounded(quotient: Int, dividend: Int, divisor: Int) -> Bool {
+  -divisor < 2 * (quotient * divisor - dividend) <= divisor
+}
+
+pub fn corrected_time(elapsed: Seconds, rating: Rating) -> Microseconds fails Overflow {
+  claim fails == (elapsed * rating > Int.max_value())
+  claim if succeeds { result == elapsed * rating }
+
+  elapsed.checked_mul(rating) else fail Overflow {}
+}
+
+// Drops the `trim` lowest and the `trim` highest values, and averages the rest. Returns none if
+// that would leave nothing.
+pub fn trimmed_mean(values: [Count], trim: Count) -> Count? {
+  claim (result is none) == (values.size <= 2 * trim)
+  claim if result is some(mean) {
+    is_rounded(mean, values.sorted()[trim..values.size - trim].sum(), values.size - 2 * trim)
+  }
+
+  // However wild `trim` of the values are, the mean stays within the range of the others.
+  claim if result is some(mean) {
+    values.count(value => value <= mean) > trim and values.count(value => value >= mean) > trim
+  }
+
+  if values.size - trim <= trim { return none }
+  ordered = values.sorted()
+  kept = ordered[trim..values.size - trim]
+  total = kept.sum(value => i128(value))
+  mean = Int((2 * total + kept.size) / (2 * kept.size))
+
+  // The mean lies between the first and last values kept, and `trim` more lie beyond each of those.
+  proof sum_bounds(kept, value => value, kept[0], kept[kept.size - 1])
+  prove kept[0] <= mean <= kept[kept.size - 1]
+  proof counts_a_run(ordered, 0, trim + 1, value => value <= mean)
+  proof counts_a_run(ordered, values.size - trim - 1, values.size, value => value >= mean)
+  mean
+}
+
+proof fn counts_a_run(values: [Count], start: Int, end: Int, passes: fn(Count) -> Bool) {
+  require 0 <= start <= end <= values.size, every at in start..end { passes(values[at]) }
+  claim values.count(passes) >= end - start
+
+  count_join(values[..start], values[start..end], passes)
+  count_join(values[..end], values[end..], passes)
+}
+
+// The fleet's time is the median, so that one boat's disaster doesn't flatter all the others. A
+// lone finisher has no fleet to be compared with.
+pub fn fleet_time(corrected_times: [Microseconds]) -> Microseconds? {
+  claim (result is none) == (corrected_times.size < 2)
+
+  if corrected_times.size < 2 { return none }
+  ordered = corrected_times.sorted()
+  lower = ordered[(ordered.size - 1) / 2]
+  upper = ordered[ordered.size / 2]
+  Int((i128(lower) + upper + 1) / 2)
+}
+
+pub fn ratio_to_fleet(fleet: Microseconds, corrected: Microseconds) -> Ratio fails Overflow {
+  claim if succeeds { is_rounded(result, fleet * unity, corrected) }
+
+  scaled(fleet, unity, corrected)
+}
+
+// Returns the ratio that an earlier race would have given, had the boat been rated as it is now.
+// Without this, a result that has already moved the rating would go on moving it.
+pub fn restated(ratio: Ratio, rating_then: Rating, rating_now: Rating) -> Ratio fails Overflow {
+  claim if succeeds { is_rounded(result, ratio * rating_then, rating_now) }
+
+  scaled(ratio, rating_then, rating_now)
+}
+
+// Multiplies the rating by the mean ratio, or goes as far toward that as the cap allows.
+pub fn adjusted(rating: Rating, mean: Ratio, cap: Cap) -> Rating fails Overflow {
+  claim if succeeds { rating - cap <= result <= rating + cap }
+
+  // Beating the fleet never eases a boat's handicap, and trailing it never makes it harder.
+  claim if succeeds and mean >= unity { result >= rating }
+  claim if succeeds and mean <= unity { result <= rating }
+  claim if succeeds and result > 1 and rating - cap < result < rating + cap {
+    is_rounded(result, rating * mean, unity)
+  }
+
+  change = scaled(rating, mean, unity) - rating
+
+  // A rating of 0 would correct every time to nothing.
+  max(rating + change.clamp(-cap, cap), 1)
+}
+
+fn scaled(value: Count, numerator: Count, denominator: Int) -> Count {
+  require denominator >= 1
+  claim if succeeds { is_rounded(result, value * numerator, denominator) }
+
+  value.mul_div(numerator, denominator, :half_up) else fail Overflow {}
+}
