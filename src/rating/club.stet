@@ -1,0 +1,198 @@
+// The club's record: its settings, its boats and its races.
+//
+// A boat's current rating isn't stored. It's whatever its latest race left it with, so dropping a
+// race from the end of the list is all that it takes to undo it.
+pub module
+
+import unicode
+import ./arithmetic { Cap, Count, Microseconds, Rating, Ratio, Seconds }
+
+// A name as it was typed, with the key that makes "Kestrel" and "kestrel" the same name.
+pub data Name { text: Text, key: Text }
+
+pub fn Name.of(typed: Str) -> Name? {
+  text = unicode.trim(typed)
+  if text.is_empty() or text.chars.any(letter => letter.is_unsafe_to_print()) { return none }
+  Name { text, key: unicode.name_key(text) }
+}
+
+// The trimmed mean takes a boat's latest `window` ratios, and drops `trim` from each end.
+pub data Settings { cap: Cap, window: Count, trim: Count }
+
+pub const default_settings: Settings = Settings { cap: 20_000, window: 5, trim: 1 }
+
+pub data Boat { name: Name, first_rating: Rating }
+
+pub type Finish = finished(Seconds) | did_not_finish
+
+// One boat's result in one race, and what that did to its rating.
+pub data Entry {
+  finish: Finish,
+  ratio: Ratio?,  // None unless this boat and another finished.
+  mean: Ratio?,   // None without a ratio, or with too few to trim.
+  before: Rating,
+  after: Rating,
+}
+
+pub data Race {
+  name: Name,
+  fleet_time: Microseconds?,
+  entries: Map<Text, Entry>,  // By the key of the boat's name.
+}
+
+pub type Change =
+  | configure(Settings)
+  | add_boat(Boat)
+  | remove_boat(Name)
+  | add_race(Race)
+  | undo_race(Name)
+
+pub type Refusal =
+  | window_too_small(Settings)
+  | boat_exists(Name)
+  | unknown_boat(Name)
+  | boat_has_raced(Name)
+  | race_exists(Name)
+  | unknown_race(Name)
+  | not_latest_race(asked: Name, latest: Name)
+  | breaks_the_rules(Name)
+
+// The maps are by the keys of the names.
+pub type Club {
+  pub readonly settings: Settings = default_settings,
+  pub readonly boats: Map<Text, Boat> = Map(),
+  pub readonly races: List<Race> = [],
+  race_keys: Set<Text> = Set(),
+}
+  claim @settings.window > 2 * @settings.trim
+
+  // No race counts twice.
+  claim every race in @races { @race_keys.has(race.name.key) }
+  claim every later in 0..@races.size {
+    every earlier in 0..later { @races[earlier].name.key != @races[later].name.key }
+  }
+
+pub fn Club.new() -> Club { Club {} }
+
+// Returns none if the club has no boat with this key.
+pub fn Club.rating(self, key: Text) -> Rating? {
+  boat = try @boats.get(key)
+  rating_after(@races, key, boat.first_rating)
+}
+
+fn rating_after(races: [Race], key: Text, first_rating: Rating) -> Rating {
+  claim result == latest_rating(races, key, first_rating)
+
+  for at, race in reverse races {
+    invariant latest_rating(races, key, first_rating)
+      == latest_rating(races[..at], key, first_rating)
+
+    if race.entries.get(key) is some(entry) { return entry.after }
+  }
+
+  first_rating
+}
+
+spec fn latest_rating(races: [Race], key: Text, first_rating: Rating) -> Rating {
+  race = races.last() else return first_rating
+  race.entries.get(key)?.after else latest_rating(races[..races.size - 1], key, first_rating)
+}
+
+pub fn Club.boat(self, name: Name) -> read Boat fails Refusal {
+  @boats.get(name.key) else fail Refusal.unknown_boat(name)
+}
+
+pub fn Club.race(self, name: Name) -> read Race fails Refusal {
+  @races.last_where(race => race.name.key == name.key) else fail Refusal.unknown_race(name)
+}
+
+// Every change comes through here, whether it's new or replayed from the log.
+pub fn Club.apply(edit self, take change: Change) fails Refusal {
+  claim if fails { identical(self, old self) }
+
+  // Only a race, or undoing one, moves a rating.
+  claim if old change is not :add_race(_) | :undo_race(_) {
+    identical(@races, old @races) and every key: Text {
+      if (old self).rating(key) is some(before) and @rating(key) is some(after) { after == before }
+    }
+  }
+
+  match take change {
+    :configure(settings) => @configure(settings)
+    :add_boat(boat) => @add_boat(boat)
+    :remove_boat(name) => @remove_boat(name)
+    :add_race(race) => @add_race(race)
+    :undo_race(name) => @undo_race(name)
+  }
+}
+
+fn Club.configure(edit self, settings: Settings) {
+  if settings.window - settings.trim <= settings.trim { fail Refusal.window_too_small(settings) }
+  @settings = settings
+}
+
+fn Club.add_boat(edit self, take boat: Boat) {
+  if @boats.get(boat.name.key) is some(known) { fail Refusal.boat_exists(known.name) }
+  @boats[boat.name.key] = boat
+}
+
+fn Club.remove_boat(edit self, name: Name) {
+  boat = @boat(name)
+  if @races.any(race => race.entries.has(name.key)) { fail Refusal.boat_has_raced(boat.name) }
+  _ = @boats.swap_remove(name.key)
+}
+
+fn Club.add_race(edit self, take race: Race) {
+  claim if fails { identical(self, old self) }
+  claim if succeeds { identical(@races, old @races + [old race]) }
+  claim identical(@boats, old @boats)
+
+  // No rating moves by more than the cap.
+  claim every key: Text {
+    if (old self).rating(key) is some(before) {
+      @rating(key) is some(after) and (after - before).abs() <= @settings.cap
+    }
+  }
+
+  // A boat that didn't finish, or didn't race, keeps its rating.
+  claim every key: Text {
+    if (old race).entries.get(key)?.finish is not some(:finished(_)) {
+      @rating(key) == (old self).rating(key)
+    }
+  }
+
+  if @race_keys.has(race.name.key) { fail Refusal.race_exists(race.name) }
+  if not @allows(race) { fail Refusal.breaks_the_rules(race.name) }
+  @race_keys.add(race.name.key)
+  @races.push(race)
+}
+
+// The log holds adjustments that were worked out earlier, so they're checked and not trusted.
+pub fn Club.allows(self, race: Race) -> Bool {
+  every key, entry in race.entries {
+    @rating(key) == entry.before
+      and (entry.after - entry.before).abs() <= @settings.cap
+      and (entry.finish is :finished(_) or entry.after == entry.before)
+  }
+}
+
+fn Club.undo_race(edit self, name: Name) {
+  asked = @race(name)
+  latest = @races[@races.size - 1]
+  if latest.name.key != name.key { fail Refusal.not_latest_race(asked.name, latest.name) }
+  @races.truncate(@races.size - 1)
+  _ = @race_keys.swap_remove(name.key)
+}
+
+// A race that was just added can always be undone, and every rating is then exactly what it was.
+pub fn undo_restores_every_rating(club: Club, race: Race) -> ProofOnly<Bool> {
+  claim result
+
+  var changed = copy club
+  changed.apply(:add_race(race)) catch _ { return proof_only(true) }
+  changed.apply(:undo_race(race.name)) catch _ { return proof_only(false) }
+  proof_only(
+    identical(changed.races, club.races)
+      and every key: Text { changed.rating(key) == club.rating(key) }
+  )
+}

@@ -1,0 +1,74 @@
+fn name(text: Str) -> Name { Name.of(text) else panic("that's a name") }
+
+fn two_boats() -> Club {
+  var club = Club.new()
+  club.apply(:add_boat(Boat { name: name("Auk"), first_rating: 900_000 }))
+  club.apply(:add_boat(Boat { name: name("Tern"), first_rating: 1_100_000 }))
+  club
+}
+
+// A race that only Auk entered.
+fn race(title: Str, before: Rating, after: Rating, finish: Finish = :finished(3600)) -> Change {
+  entry = Entry { finish, ratio: none, mean: none, before, after }
+  :add_race(Race { name: name(title), fleet_time: none, entries: Map.of_pairs([("auk", entry)]) })
+}
+
+test "names ignore case and outer spaces, and can't be blank or hold control characters" {
+  expect name(" Étoile ") == Name { text: "Étoile", key: name("éTOILE").key }
+  expect Name.of(each("", "  ", "a\nb", "a\u{1b}[2J")) is none
+}
+
+test "a boat can't be added twice" {
+  var club = two_boats()
+  expect club.apply(:add_boat(Boat { name: name("AUK"), first_rating: 1 })) fails :boat_exists(_)
+  expect club.rating("auk") == 900_000
+}
+
+test "a boat can be removed only while it has no races" {
+  var club = two_boats()
+  club.apply(race("one", 900_000, 900_000))
+  expect club.apply(:remove_boat(name("Auk"))) fails :boat_has_raced(_)
+  club.apply(:remove_boat(name("Tern")))
+  expect club.rating("tern") is none
+  expect club.apply(:remove_boat(name("Tern"))) fails :unknown_boat(_)
+}
+
+test "the window has to outlast the trim" {
+  var club = Club.new()
+  expect club.apply(:configure(Settings { cap: 1, window: 4, trim: 2 })) fails :window_too_small(_)
+  club.apply(:configure(Settings { cap: 1, window: 5, trim: 2 }))
+  expect club.settings.trim == 2
+}
+
+test "a race may move a rating by the cap" {
+  var club = two_boats()
+  after = each(880_000, 920_000)
+  club.apply(race("one", 900_000, after))
+  expect club.rating("auk") == after and club.rating("tern") == 1_100_000
+}
+
+test "a race that breaks a rule is refused" {
+  var club = two_boats()
+  expect club.apply(race("one", 900_000, each(879_999, 920_001))) fails :breaks_the_rules(_)
+  expect club.apply(race("one", 950_000, 950_000)) fails :breaks_the_rules(_)
+  expect club.apply(race("one", 900_000, 900_001, :did_not_finish)) fails :breaks_the_rules(_)
+  var empty = Club.new()
+  expect empty.apply(race("one", 900_000, 900_000)) fails :breaks_the_rules(_)
+}
+
+test "races are undone from the latest back, and their names can then be used again" {
+  var club = two_boats()
+  club.apply(race("one", 900_000, 910_000))
+  expect club.apply(race("ONE", 910_000, 920_000)) fails :race_exists(_)
+  club.apply(race("two", 910_000, 905_000))
+  expect club.apply(:undo_race(name("one"))) fails :not_latest_race(_, _)
+
+  club.apply(:undo_race(name("two")))
+  expect club.rating("auk") == 910_000
+  expect club.apply(:undo_race(name("two"))) fails :unknown_race(_)
+
+  club.apply(:undo_race(name("one")))
+  expect club.rating("auk") == 900_000
+  club.apply(race("one", 900_000, 890_000))
+  expect club.rating("auk") == 890_000
+}
