@@ -38,7 +38,7 @@ pub fn corrected_time(elapsed: Seconds, rating: Rating) -> Microseconds fails Ov
 
 // Drops the `trim` lowest and the `trim` highest values, and averages the rest. Returns none if
 // that would leave nothing.
-pub fn trimmed_mean(values: [Count], trim: Count) -> Count? {
+pub fn trimmed_mean(values: [Ratio], trim: Count) -> Ratio? {
   claim (result is none) == (values.size <= 2 * trim)
   claim if result is some(mean) {
     is_rounded(mean, values.sorted()[trim..values.size - trim].sum(), values.size - 2 * trim)
@@ -63,7 +63,7 @@ pub fn trimmed_mean(values: [Count], trim: Count) -> Count? {
   mean
 }
 
-proof fn counts_a_run(values: [Count], start: Int, end: Int, passes: fn(Count) -> Bool) {
+proof fn counts_a_run(values: [Ratio], start: Int, end: Int, passes: fn(Ratio) -> Bool) {
   require 0 <= start <= end <= values.size, every at in start..end { passes(values[at]) }
   claim values.count(passes) >= end - start
 

@@ -6,7 +6,7 @@ test "a time is corrected exactly, or refused" {
 }
 
 test "the trimmed mean drops exactly the configured number from each end" {
-  values: List<Count> = [900, 10, 40, 20, 1, 70, 100]
+  values: List<Ratio> = [900, 10, 40, 20, 1, 70, 100]
   expect trimmed_mean(values, 0) == 163
   expect trimmed_mean(values, 1) == 48
   expect trimmed_mean(values, 2) == 43

@@ -143,6 +143,7 @@ fn Club.remove_boat(edit self, name: Name) {
 }
 
 fn Club.add_race(edit self, take race: Race) {
+  claim succeeds == (not (old @race_keys).has((old race).name.key) and (old self).allows(old race))
   claim if fails { identical(self, old self) }
   claim if succeeds { identical(@races, old @races + [old race]) }
   claim identical(@boats, old @boats)
