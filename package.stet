@@ -6,3 +6,4 @@ limits src/main.stet
 
 // The layers. A restricted folder can only compute, so the ratings can't depend on a file or a clock.
 folder src/rating restricted
+folder src/storage trusted

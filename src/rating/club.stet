@@ -4,6 +4,7 @@
 // race from the end of the list is all that it takes to undo it.
 pub module
 
+import bytes { Bytes }
 import unicode
 import ./arithmetic { Cap, Count, Microseconds, Rating, Ratio, Seconds }
 
@@ -47,6 +48,8 @@ pub type Change =
   | add_race(Race)
   | undo_race(Name)
 
+pub Change is Bytes { is_saved = true }
+
 pub type Refusal =
   | window_too_small(Settings)
   | boat_exists(Name)
@@ -71,6 +74,8 @@ pub type Club {
   claim every later in 0..@races.size {
     every earlier in 0..later { @races[earlier].name.key != @races[later].name.key }
   }
+
+pub Club is Equal
 
 pub fn Club.new() -> Club { Club {} }
 

@@ -1,0 +1,115 @@
+// Keeps a club in a folder, as a write-ahead log with one record for each change.
+//
+// A race's record holds its results and its adjustments together, so a crash can't separate them,
+// and a replay works nothing out again. There are no checkpoints, since the history is the data.
+pub module
+
+import bytes
+import error
+import io
+import rating/club { Change, Club, Settings }
+import server/wal
+
+const log_name = "club"
+
+pub type Problem = no_club | club_exists | unreadable(Text) | not_saved(Text) | maybe_saved(Text)
+
+// Starts a club, and makes the folder if it's missing.
+pub fn create(folder: Path, settings: Settings) -> Club {
+  var state = Club.new()
+  state.apply(:configure(settings))
+
+  io.make_folders(folder) catch e { fail Problem.not_saved("{e}") }
+  _lock = lock(folder, shared: false)
+  var replay = Replay {}
+  var log = open(folder, edit replay)
+  if replay.has_club { fail Problem.club_exists }
+  append(edit log, :configure(settings))
+  state
+}
+
+// Saves the change that `decide` makes of the club as it stands, and returns the club after it.
+// Other runs wait meanwhile.
+pub fn update<E>(folder: Path, decide: fn(Club) -> Change fails E) -> Club {
+  // Nothing is logged that the club refused, and nothing is reported that wasn't logged.
+  claim before append(_, change) { Club.apply(_, change) returned _ }
+  claim if succeeds { wal.BlockingLog.append returned _ }
+
+  _lock = lock_existing(folder, shared: false)
+  var replay = Replay {}
+  var log = open(folder, edit replay)
+  var state = replay.finish()
+  change = decide(state)
+  state.apply(copy change)
+  append(edit log, change)
+  state
+}
+
+// Rebuilds the club without changing its files.
+pub fn load(folder: Path) -> Club {
+  _lock = lock_existing(folder, shared: true)
+  var replay = Replay {}
+  wal.read(folder, log_name, record => replay.add(record)) catch e { fail unreadable(e) }
+
+  // A run that was killed may have left a record unsynced. Once shown, it mustn't be lost.
+  io.sync_all(log_files(folder)) catch e { fail Problem.unreadable("{e}") }
+  replay.finish()
+}
+
+// A log with no records is what's left if a crash interrupts `create`, and isn't a club yet.
+type Replay { state: Club = Club.new(), has_club: Bool = false }
+
+fn Replay.add(edit self, record: [u8]) -> Bool {
+  change = bytes.try_decode<Change>(record) else return false
+  @state.apply(change) catch _ { return false }
+  @has_club = true
+  true
+}
+
+fn Replay.finish(take self) -> Club {
+  if not @has_club { fail Problem.no_club }
+  @state
+}
+
+fn log_files(folder: Path) -> List<Path> { ["{folder}/{log_name}.0", "{folder}/{log_name}.1"] }
+
+fn lock(folder: Path, shared: Bool) -> io.Lock {
+  io.lock("{folder}/", shared: shared) catch e {
+    fail if e.reason is :missing { Problem.no_club } else { Problem.unreadable("{e}") }
+  }
+}
+
+// Opening a log creates it, which a mistyped folder's name mustn't lead to.
+fn lock_existing(folder: Path, shared: Bool) -> io.Lock {
+  held = lock(folder, shared)
+  has_log = log_files(folder).any(file => io.exists(file)) catch e {
+    fail Problem.unreadable("{e}")
+  }
+
+  if not has_log { fail Problem.no_club }
+  held
+}
+
+fn open(folder: Path, edit replay: Replay) -> wal.BlockingLog {
+  log = wal.open_blocking(folder, log_name, record => replay.add(record)) catch e {
+    fail unreadable(e)
+  }
+
+  // Until it's ok, what was replayed might not last, so even a refusal could mislead.
+  if not log.is_ok() {
+    fail Problem.not_saved("there's no room to recover the log after a crash")
+  }
+
+  log
+}
+
+fn append(edit log: wal.BlockingLog, change: Change) {
+  log.append(bytes.encode(change)) catch e {
+    reason = e.operator_message()
+    fail if e.had_no_effect() { Problem.not_saved(reason) } else { Problem.maybe_saved(reason) }
+  }
+}
+
+fn unreadable(cause: error.Error) -> Problem {
+  if cause.cause is :missing { :no_club } else { :unreadable(cause.operator_message()) }
+}

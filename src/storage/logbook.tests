@@ -1,0 +1,70 @@
+import system { FakeDisk }
+import rating/club { Boat, Entry, Name, Race, Refusal, default_settings }
+
+with Fs, Disk, FileInfo, FileControl = FakeDisk.new()
+
+fn name(text: Str) -> Name { Name.of(text) else panic("that's a name") }
+
+fn add_auk() -> Change { :add_boat(Boat { name: name("Auk"), first_rating: 900_000 }) }
+
+fn race_to(after: Int) -> Change {
+  entry = Entry { finish: :finished(3600), ratio: 1, mean: 2, before: 900_000, after }
+  :add_race(Race { name: name("one"), fleet_time: 3, entries: Map.of_pairs([("auk", entry)]) })
+}
+
+fn save(change: Change) -> Club { update("club", _ => change) }
+
+test "a club is rebuilt exactly from its log" {
+  _ = create("club", Settings { cap: 500, window: 3, trim: 0 })
+  _ = save(add_auk())
+  raced = save(race_to(900_400))
+  Disk.restart(each(0..10))
+  expect load("club") == raced and raced.rating("auk") == 900_400
+
+  undone = save(:undo_race(name("one")))
+  Disk.restart(0)
+  expect load("club") == undone and undone.rating("auk") == 900_000
+}
+
+test "a refused change isn't logged" {
+  _ = create("club", default_settings)
+  before = save(add_auk())
+  expect save(race_to(999_999)) fails Refusal.breaks_the_rules(_)
+  expect load("club") == before
+}
+
+test "only create makes a club, and only once" {
+  expect load("club") fails Problem.no_club
+  expect save(add_auk()) fails Problem.no_club
+  io.make_folders("club")
+  expect save(add_auk()) fails Problem.no_club
+  expect io.list_names("club").is_empty()
+
+  _ = create("club", default_settings)
+  expect create("club", default_settings) fails Problem.club_exists
+}
+
+test "a log that holds nonsense, or a race that breaks a rule, is refused" {
+  _ = create("club", default_settings)
+  _ = save(add_auk())
+  var log = wal.open_blocking("club", log_name, _ => true)
+  log.append(each(copy "nonsense".bytes, bytes.encode(race_to(999_999))))
+  _ = take log
+  expect load("club") fails Problem.unreadable(_)
+  expect save(add_auk()) fails Problem.unreadable(_)
+}
+
+test "a damaged byte is reported, and never changes the club" {
+  _ = create("club", default_settings)
+  _ = save(add_auk())
+  saved = save(race_to(900_400))
+  sound = io.read("club/club.0")
+  used = sound.find_last_where(byte => byte != 0) else panic("the log isn't empty")
+  for at in 0..=used {
+    var damaged = copy sound
+    damaged[at] ^= 1
+    Fs.files["club/club.0"] = damaged
+    loaded = load("club") catch Problem.unreadable(_) { continue }
+    expect loaded == saved
+  }
+}
