@@ -1,0 +1,66 @@
+// Runs one command against the club's folder.
+pub module
+
+import cli
+import io
+import system
+import rating/club { Boat, Name, Refusal, default_settings }
+import storage/logbook
+import ./complaints { BadName }
+import ./options { Command, Options, SettingOptions }
+import ./reports
+
+// Returns the exit code.
+pub fn run() -> u8 {
+  given = cli.read<Options>("handicap") catch e { return cli.report(e) }
+  folder: Path = if given.data is some(named) { named.path() } else { "data" }
+  output = perform(given.command, folder) catch e {
+    return match e {
+      BadName(_) => complain(1, "a name can't be blank, or hold control characters")
+      Refusal(refusal) => complain(1, complaints.of_refusal(refusal))
+      logbook.Problem(problem) =>
+        complain(complaints.exit_code(problem), complaints.of_log(problem))
+    }
+  }
+
+  io.write_stdout(output) catch e {
+    return complain(4, "the command was carried out, but its output was lost: {e}")
+  }
+
+  0
+}
+
+// Returns what to print.
+fn perform(command: Command, folder: Path) -> Text {
+  match command {
+    :init(chosen) => reports.settings(logbook.create(folder, chosen.over(default_settings)))
+    :settings(chosen) => show_or_change_settings(folder, chosen)
+    :add(boat, rating) => add_boat(folder, Boat { name: read_name(boat), first_rating: rating })
+    :remove(boat) => remove_boat(folder, read_name(boat))
+    :ratings => reports.ratings(logbook.load(folder))
+  }
+}
+
+fn show_or_change_settings(folder: Path, chosen: SettingOptions) -> Text {
+  if chosen is SettingOptions { cap: none, window: none, trim: none } {
+    return reports.settings(logbook.load(folder))
+  }
+
+  reports.settings(logbook.update(folder, state => :configure(chosen.over(state.settings))))
+}
+
+fn add_boat(folder: Path, boat: Boat) -> Text {
+  _ = logbook.update(folder, _ => :add_boat(boat))
+  "Added {boat.name.text}, rated {boat.first_rating}.\n"
+}
+
+fn remove_boat(folder: Path, boat: Name) -> Text {
+  _ = logbook.update(folder, _ => :remove_boat(boat))
+  "Removed {boat.text}.\n"
+}
+
+fn read_name(typed: Str) -> Name { Name.of(typed) else fail BadName {} }
+
+fn complain(exit_code: u8, message: Str) -> u8 {
+  io.report(exit_code, "handicap: {system.unquoted_line(message)}")
+}

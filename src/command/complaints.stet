@@ -1,0 +1,39 @@
+// The wording of failures.
+import rating/club { Name, Refusal }
+import storage/logbook
+
+internal data BadName {}
+
+internal fn of_refusal(refusal: Refusal) -> Text {
+  match refusal {
+    :window_too_small(settings) =>
+      "trimming {settings.trim} from each end leaves nothing of a window of {settings.window}"
+    :boat_exists(boat) => "there's already a boat called {quoted(boat)}"
+    :unknown_boat(boat) => "there's no boat called {quoted(boat)}"
+    :boat_has_raced(boat) => "{quoted(boat)} has raced, so it stays in the record"
+    :race_exists(race) => "the race {quoted(race)} has already been entered"
+    :unknown_race(race) => "there's no race called {quoted(race)}"
+    :not_latest_race(asked, latest) => "later races were scored after {quoted(asked)}: undo those first, starting with {quoted(latest)}"
+    :breaks_the_rules(race) => "the adjustments in {quoted(race)} break the club's rules"
+  }
+}
+
+internal fn of_log(problem: logbook.Problem) -> Text {
+  match problem {
+    :no_club =>
+      "there's no club in that folder: start one with init, or name its folder with --data"
+    :club_exists => "there's already a club in that folder"
+    :unreadable(reason) => "can't open the club's record: {reason}"
+    :not_saved(reason) => "nothing was saved: {reason}"
+    :maybe_saved(reason) => "this may not have been saved, and it's safe to repeat: {reason}"
+  }
+}
+
+internal fn exit_code(problem: logbook.Problem) -> u8 {
+  match problem {
+    :no_club | :club_exists => 1
+    :unreadable(_) | :not_saved(_) | :maybe_saved(_) => 3
+  }
+}
+
+fn quoted(name: Name) -> Text { "\"{name.text}\"" }

@@ -1,0 +1,34 @@
+// The command line. The comments in these types are its help.
+import cli
+import rating/arithmetic { Cap, Count, Rating }
+import rating/club { Settings }
+
+// Keeps a sailing fleet's handicaps. Ratings, ratios and the cap are in parts per million.
+internal data Options {
+  data: cli.File?,  // the club's folder (default: data)
+  command: Command,
+}
+
+internal type Command =
+  | init(SettingOptions)             // start a club: cap 20000, window 5 and trim 1, unless given
+  | settings(SettingOptions)         // show the settings, or change them for later races
+  | add(boat: Text, rating: Rating)  // add a boat. 1000000 leaves its times as they are
+  | remove(boat: Text)               // remove a boat that has no races
+  | ratings                          // list every boat's current rating
+
+internal data SettingOptions {
+  cap: Cap?,       // the most that one race may move a rating
+  window: Count?,  // how many of a boat's latest ratios count
+  trim: Count?,    // how many of the highest, and of the lowest, are dropped
+}
+
+pub Options is cli.Cli { data as "-d --data FOLDER", command as "COMMAND" }
+pub SettingOptions is cli.Cli { cap as "--cap PPM" }
+
+internal fn SettingOptions.over(self, current: Settings) -> Settings {
+  Settings {
+    cap: @cap else current.cap,
+    window: @window else current.window,
+    trim: @trim else current.trim,
+  }
+}
