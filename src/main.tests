@@ -1,5 +1,5 @@
 // These tests run the real main on a simulated machine.
-import server/scenarios { CommandResult, run_command }
+import server/scenarios { CommandResult, run_command, write_file }
 
 fn on_new_machine(scene: fn()) { scenarios.run(main, autostart: false, scene) }
 
@@ -68,5 +68,52 @@ test "a number that's out of range is a mistake in the command line" with scenar
     for command in ["add Gull 0", "add Gull 0.95", "settings --cap -1", "settings --trim -1"] {
       expect run_command(command).exit_code == 2
     }
+  })
+}
+
+const week_sheet = "Tern,0:55:00\nSea Mew,DNF\nAuk,1:05:00\n"
+
+test "ratings move from a boat's third ratio" with scenarios {
+  with_fleet(() => {
+    expect output("race 'Week 1'", week_sheet) == """
+      Week 1: fleet time 0:59:30
+      Boat     Elapsed  Corrected    Ratio  Mean   Before  Change    After
+      Auk      1:05:00    0:58:30  1017094     -   900000       0   900000
+      Tern     0:55:00    1:00:30   983471     -  1100000       0  1100000
+      Sea Mew      DNF          -        -     -  1000000       0  1000000
+
+      """
+
+    write_file("sheet.csv", week_sheet)
+    _ = output("race 'Week 2' sheet.csv")
+    expect output("ratings") == first_ratings
+    expect output("race 'Week 3' --start 18:30:00", "tern,19:25:00\nauk,19:35:00") == """
+      Week 3: fleet time 0:59:30
+      Boat  Elapsed  Corrected    Ratio     Mean   Before  Change    After
+      Auk   1:05:00    0:58:30  1017094  1017094   900000  +15385   915385
+      Tern  0:55:00    1:00:30   983471   983471  1100000  -18182  1081818
+
+      """
+  })
+}
+
+test "a sheet with a mistake is refused whole" with scenarios {
+  with_fleet(() => {
+    expect run_command("race one", input: "Auk,1:00:00\nGull,DNF")
+      == refused(`there's no boat called "Gull"`)
+    expect run_command("race one", input: "Auk,1:00:00\nauk,DNF")
+      == refused(`"auk" is on the sheet twice`)
+    expect run_command("race one", input: "Auk,1:00:00\nTern,55")
+      == refused("line 2: expected a time as H:MM:SS, or DNF")
+    expect run_command("race one", input: "Auk,9999999999999:00:00")
+      == refused("a time or a rating is too large to work with")
+    expect run_command("race one", input: [0xff]) == refused("the sheet isn't UTF-8")
+    expect run_command("race one lost.csv") == refused(`"lost.csv": no such file or folder`)
+    expect run_command("race one --start noon", input: week_sheet).exit_code == 2
+
+    _ = output("race one", week_sheet)
+    expect run_command("race One", input: week_sheet)
+      == refused(`the race "One" has already been entered`)
+    expect run_command("remove Auk") == refused(`"Auk" has raced, so it stays in the record`)
   })
 }

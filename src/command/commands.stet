@@ -4,11 +4,15 @@ pub module
 import cli
 import io
 import system
+import rating/arithmetic { Overflow }
 import rating/club { Boat, Name, Refusal, default_settings }
+import rating/scoring { ListedTwice }
 import storage/logbook
-import ./complaints { BadName }
-import ./options { Command, Options, SettingOptions }
+import ./complaints { BadName, BadStart }
+import ./options { Command, Options, RaceOptions, SettingOptions }
 import ./reports
+import ./sheet { BadSheet }
+import ./times
 
 // Returns the exit code.
 pub fn run() -> u8 {
@@ -17,6 +21,10 @@ pub fn run() -> u8 {
   output = perform(given.command, folder) catch e {
     return match e {
       BadName(_) => complain(1, "a name can't be blank, or hold control characters")
+      BadStart(_) => complain(2, "--start has to be a time as H:MM:SS")
+      BadSheet(bad) => complain(1, bad.message)
+      ListedTwice(twice) => complain(1, "{complaints.quoted(twice.boat)} is on the sheet twice")
+      Overflow(_) => complain(1, "a time or a rating is too large to work with")
       Refusal(refusal) => complain(1, complaints.of_refusal(refusal))
       logbook.Problem(problem) =>
         complain(complaints.exit_code(problem), complaints.of_log(problem))
@@ -37,6 +45,7 @@ fn perform(command: Command, folder: Path) -> Text {
     :settings(chosen) => show_or_change_settings(folder, chosen)
     :add(boat, rating) => add_boat(folder, Boat { name: read_name(boat), first_rating: rating })
     :remove(boat) => remove_boat(folder, read_name(boat))
+    :race(name, file, chosen) => enter_race(folder, read_name(name), file?.path(), chosen)
     :ratings => reports.ratings(logbook.load(folder))
   }
 }
@@ -57,6 +66,20 @@ fn add_boat(folder: Path, boat: Boat) -> Text {
 fn remove_boat(folder: Path, boat: Name) -> Text {
   _ = logbook.update(folder, _ => :remove_boat(boat))
   "Removed {boat.text}.\n"
+}
+
+fn enter_race(folder: Path, name: Name, file: Path?, chosen: RaceOptions) -> Text {
+  start = if chosen.start is some(typed) { times.parse(typed) else fail BadStart {} } else { 0 }
+
+  // The sheet is read before the club is locked, since someone may be typing it.
+  lines = sheet.parse(read_sheet(file), start)
+  state = logbook.update(folder, before => :add_race(scoring.score(before, name, lines)))
+  reports.results(state, state.race(name))
+}
+
+fn read_sheet(file: Path?) -> Text {
+  contents = io.reader_or_stdin(file).read_all() catch e { fail BadSheet { message: "{e}" } }
+  contents.into_text() else fail BadSheet { message: "the sheet isn't UTF-8" }
 }
 
 fn read_name(typed: Str) -> Name { Name.of(typed) else fail BadName {} }

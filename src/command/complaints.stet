@@ -3,6 +3,7 @@ import rating/club { Name, Refusal }
 import storage/logbook
 
 internal data BadName {}
+internal data BadStart {}
 
 internal fn of_refusal(refusal: Refusal) -> Text {
   match refusal {
@@ -36,4 +37,4 @@ internal fn exit_code(problem: logbook.Problem) -> u8 {
   }
 }
 
-fn quoted(name: Name) -> Text { "\"{name.text}\"" }
+internal fn quoted(name: Name) -> Text { "\"{name.text}\"" }

@@ -10,11 +10,12 @@ internal data Options {
 }
 
 internal type Command =
-  | init(SettingOptions)             // start a club: cap 20000, window 5 and trim 1, unless given
-  | settings(SettingOptions)         // show the settings, or change them for later races
+  | init(SettingOptions)  // start a club: cap 20000, window 5 and trim 1, unless given
+  | settings(SettingOptions)  // show the settings, or change them for later races
   | add(boat: Text, rating: Rating)  // add a boat. 1000000 leaves its times as they are
-  | remove(boat: Text)               // remove a boat that has no races
-  | ratings                          // list every boat's current rating
+  | remove(boat: Text)  // remove a boat that has no races
+  | race(name: Text, sheet: cli.File?, RaceOptions)  // enter lines of BOAT,H:MM:SS or BOAT,DNF
+  | ratings  // list every boat's current rating
 
 internal data SettingOptions {
   cap: Cap?,       // the most that one race may move a rating
@@ -22,8 +23,13 @@ internal data SettingOptions {
   trim: Count?,    // how many of the highest, and of the lowest, are dropped
 }
 
+internal data RaceOptions {
+  start: Text?,  // when the race started, if the sheet has clock times and not elapsed ones
+}
+
 pub Options is cli.Cli { data as "-d --data FOLDER", command as "COMMAND" }
 pub SettingOptions is cli.Cli { cap as "--cap PPM" }
+pub RaceOptions is cli.Cli { start as "--start H:MM:SS" }
 
 internal fn SettingOptions.over(self, current: Settings) -> Settings {
   Settings {

@@ -1,6 +1,8 @@
 // What the commands print.
 import unicode
-import rating/club { Club }
+import rating/arithmetic { Microseconds }
+import rating/club { Club, Entry, Race }
+import ./times
 
 internal fn settings(state: Club) -> Text {
   chosen = state.settings
@@ -15,6 +17,52 @@ internal fn ratings(state: Club) -> Text {
   }
 
   columns(rows)
+}
+
+// Lists the finishers by corrected time, and then the others.
+internal fn results(state: Club, race: Race) -> Text {
+  ranked = race.entries.entry_list().sorted_by(item => rank(item.value))
+  var rows: List<List<Text>> = [heading("Boat")]
+  for item in ranked {
+    rows.push(entry_row(state.boats[item.key].name.text, item.value))
+  }
+
+  "{race.name.text}: fleet time {time_or_dash(race.fleet_time)}\n{columns(rows)}"
+}
+
+fn rank(entry: Entry) -> (Bool, Int) {
+  if corrected_time(entry) is some(time) { (false, time) } else { (true, 0) }
+}
+
+fn heading(first: Str) -> List<Text> {
+  [first, "Elapsed", "Corrected", "Ratio", "Mean", "Before", "Change", "After"]
+}
+
+fn entry_row(label: Str, entry: Entry) -> List<Text> {
+  change = entry.after - entry.before
+  [
+    label,
+    if entry.finish is :finished(elapsed) { times.format(elapsed) } else { "DNF" },
+    time_or_dash(corrected_time(entry)),
+    number_or_dash(entry.ratio),
+    number_or_dash(entry.mean),
+    "{entry.before}",
+    if change > 0 { "+{change}" } else { "{change}" },
+    "{entry.after}",
+  ]
+}
+
+fn corrected_time(entry: Entry) -> Microseconds? {
+  :finished(elapsed) = entry.finish else return none
+  arithmetic.corrected_time(elapsed, entry.before) catch _ { panic("it fitted when it was scored") }
+}
+
+fn time_or_dash(time: Microseconds?) -> Text {
+  if time is some(known) { times.format_to_nearest_second(known) } else { "-" }
+}
+
+fn number_or_dash(number: Int?) -> Text {
+  if number is some(known) { "{known}" } else { "-" }
 }
 
 // Lines up a table that has names in its first column and figures in the others.

@@ -1,0 +1,31 @@
+fn read(text: Str, start: Count = 0) -> List<(Text, Finish)> {
+  parse(text, start).map(line => (line.boat.text, line.finish))
+}
+
+fn complaint(text: Str, start: Count = 0) -> Text {
+  _ = parse(text, start) catch bad { return bad.message }
+  "accepted"
+}
+
+test "a sheet may be typed, or saved from a spreadsheet" {
+  expect read("\u{feff}Auk, 1:00:01\r\n\r\n,\r\n\"Oh, Buoy\",dnf")
+    == [("Auk", :finished(3601)), ("Oh, Buoy", :did_not_finish)]
+}
+
+test "clock times are counted from the start, even past midnight" {
+  expect read("Auk,24:10:00", start: 23 * 3600) == [("Auk", :finished(4200))]
+  expect complaint(each("Auk,0:10:00", "Auk,23:00:00"), start: 23 * 3600)
+    == "line 1: the finish has to be after the start"
+}
+
+test "a mistake is reported with its line" {
+  expect complaint("Auk,1:00:00\n\nTern,1:00") == "line 3: expected a time as H:MM:SS, or DNF"
+  expect complaint(each("Auk 1:00:00", "Auk,1:00:00,2"))
+    == "line 1: expected a boat, a comma and a time"
+  expect complaint(",1:00:00") == "line 1: a name can't be blank, or hold control characters"
+  expect complaint("Auk,0:00:00") == "line 1: the finish has to be after the start"
+  expect complaint("\"Auk,1:00:00") == "a quote isn't closed, on line 1"
+  expect complaint(each("", "\n \n")) == "there are no results on the sheet"
+}
+
+test "any text is read or refused" (text: Text, start: Count) { _ = complaint(text, start) }
