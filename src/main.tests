@@ -117,3 +117,66 @@ test "a sheet with a mistake is refused whole" with scenarios {
     expect run_command("remove Auk") == refused(`"Auk" has raced, so it stays in the record`)
   })
 }
+
+// Enters "Week 1" and so on. The third is the first to move a rating.
+fn race_weeks(count: Int) {
+  for week in 1..=count { _ = output("race 'Week {week}'", week_sheet) }
+}
+
+test "a boat's history shows each of its races" with scenarios {
+  with_fleet(() => {
+    race_weeks(3)
+    _ = output("race Gale", "Auk,DNF\nTern,0:50:00")
+    _ = output("race Match", "Sea Mew,1:00:00\nTern,1:00:00")
+    expect output("history auk") == """
+      Auk: first rated 900000
+      Race    Elapsed  Corrected    Ratio     Mean  Before  Change   After
+      Week 1  1:05:00    0:58:30  1017094        -  900000       0  900000
+      Week 2  1:05:00    0:58:30  1017094        -  900000       0  900000
+      Week 3  1:05:00    0:58:30  1017094  1017094  900000  +15385  915385
+      Gale        DNF          -        -        -  915385       0  915385
+
+      """
+    expect run_command("history Gull") == refused(`there's no boat called "Gull"`)
+  })
+}
+
+test "races are listed, and their results stay as they were when the settings change"
+    with scenarios {
+  with_fleet(() => {
+    race_weeks(2)
+    printed = output("race Cup", week_sheet)
+    _ = output("settings --cap 1 --trim 0")
+    expect output("results cup") == printed
+    expect output("races") == """
+      Race    Boats  Finished  Fleet time
+      Week 1      3         2     0:59:30
+      Week 2      3         2     0:59:30
+      Cup         3         2     0:59:30
+
+      """
+  })
+}
+
+test "an undone race leaves no mark on the ratings, or on later races" with scenarios {
+  with_fleet(() => {
+    race_weeks(2)
+    history = output("history Auk")
+    printed = output("race Cup", week_sheet)
+    expect output("undo Cup") == "Undid Cup.\n{first_ratings}"
+    expect run_command("undo Cup") == refused(`there's no race called "Cup"`)
+
+    _ = output("race Cup", "Auk,9:00:00\nTern,0:01:00")
+    _ = output("undo Cup")
+    expect output("history Auk") == history
+    expect output("race Cup", week_sheet) == printed
+  })
+}
+
+test "only the latest race can be undone" with scenarios {
+  with_fleet(() => {
+    race_weeks(2)
+    expect run_command("undo 'Week 1'")
+      == refused(`later races were scored after "Week 1": undo those first, starting with "Week 2"`)
+  })
+}

@@ -46,7 +46,11 @@ fn perform(command: Command, folder: Path) -> Text {
     :add(boat, rating) => add_boat(folder, Boat { name: read_name(boat), first_rating: rating })
     :remove(boat) => remove_boat(folder, read_name(boat))
     :race(name, file, chosen) => enter_race(folder, read_name(name), file?.path(), chosen)
+    :undo(race) => undo_race(folder, read_name(race))
     :ratings => reports.ratings(logbook.load(folder))
+    :history(boat) => reports.history(logbook.load(folder), read_name(boat))
+    :races => reports.races(logbook.load(folder))
+    :results(race) => reports.results(logbook.load(folder), read_name(race))
   }
 }
 
@@ -74,7 +78,13 @@ fn enter_race(folder: Path, name: Name, file: Path?, chosen: RaceOptions) -> Tex
   // The sheet is read before the club is locked, since someone may be typing it.
   lines = sheet.parse(read_sheet(file), start)
   state = logbook.update(folder, before => :add_race(scoring.score(before, name, lines)))
-  reports.results(state, state.race(name))
+  reports.results(state, name)
+}
+
+// The race has to be named, so that repeating the command after a crash can't undo a second one.
+fn undo_race(folder: Path, race: Name) -> Text {
+  state = logbook.update(folder, _ => :undo_race(race))
+  "Undid {race.text}.\n{reports.ratings(state)}"
 }
 
 fn read_sheet(file: Path?) -> Text {

@@ -15,7 +15,11 @@ internal type Command =
   | add(boat: Text, rating: Rating)  // add a boat. 1000000 leaves its times as they are
   | remove(boat: Text)  // remove a boat that has no races
   | race(name: Text, sheet: cli.File?, RaceOptions)  // enter lines of BOAT,H:MM:SS or BOAT,DNF
+  | undo(race: Text)  // take back the latest race, which you have to name
   | ratings  // list every boat's current rating
+  | history(boat: Text)  // show how each race changed a boat's rating
+  | races  // list the races, oldest first
+  | results(race: Text)  // show a race's results again
 
 internal data SettingOptions {
   cap: Cap?,       // the most that one race may move a rating

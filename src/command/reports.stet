@@ -1,7 +1,7 @@
 // What the commands print.
 import unicode
 import rating/arithmetic { Microseconds }
-import rating/club { Club, Entry, Race }
+import rating/club { Club, Entry, Name }
 import ./times
 
 internal fn settings(state: Club) -> Text {
@@ -19,8 +19,29 @@ internal fn ratings(state: Club) -> Text {
   columns(rows)
 }
 
+internal fn history(state: Club, name: Name) -> Text {
+  boat = state.boat(name)
+  var rows: List<List<Text>> = [heading("Race")]
+  for race in state.races {
+    if race.entries.get(name.key) is some(entry) { rows.push(entry_row(race.name.text, entry)) }
+  }
+
+  "{boat.name.text}: first rated {boat.first_rating}\n{columns(rows)}"
+}
+
+internal fn races(state: Club) -> Text {
+  var rows: List<List<Text>> = [["Race", "Boats", "Finished", "Fleet time"]]
+  for race in state.races {
+    finished = race.entries.count((_, entry) => entry.finish is :finished(_))
+    rows.push([race.name.text, "{race.entries.size}", "{finished}", time_or_dash(race.fleet_time)])
+  }
+
+  columns(rows)
+}
+
 // Lists the finishers by corrected time, and then the others.
-internal fn results(state: Club, race: Race) -> Text {
+internal fn results(state: Club, name: Name) -> Text {
+  race = state.race(name)
   ranked = race.entries.entry_list().sorted_by(item => rank(item.value))
   var rows: List<List<Text>> = [heading("Boat")]
   for item in ranked {
