@@ -1,5 +1,8 @@
 // These tests run the real main on a simulated machine.
-import server/scenarios { CommandResult, run_command, write_file }
+import server/scenarios {
+  CommandResult, check_all_or_nothing, check_concurrent, power_loss, run_command, set_disk_fault,
+  start_command, write_file,
+}
 
 fn on_new_machine(scene: fn()) { scenarios.run(main, autostart: false, scene) }
 
@@ -178,5 +181,92 @@ test "only the latest race can be undone" with scenarios {
     race_weeks(2)
     expect run_command("undo 'Week 1'")
       == refused(`later races were scored after "Week 1": undo those first, starting with "Week 2"`)
+  })
+}
+
+// Halfway through race night: one race has moved the ratings, and the next one's sheet is ready.
+fn on_race_night(scene: fn()) {
+  on_new_machine(() => {
+    write_file("sheet.csv", "Auk,1:05:00\nTern,0:55:00\n")
+    for command in ["init --trim 0", "add Auk 900000", "add Tern 1100000", "add Gull 950000"] {
+      _ = output(command)
+    }
+
+    _ = output("race first sheet.csv")
+    scene()
+  })
+}
+
+const whole_record: List<Text> = ["settings", "ratings", "history Auk"]
+
+table Write | arguments: Str {
+  race      | "race second sheet.csv"
+  undo      | "undo first"
+  add       | "add Skua 1000000"
+  remove    | "remove Gull"
+  settings  | "settings --cap 100"
+}
+
+test "through a kill, a power loss or a failing disk, a change is saved whole or not at all"
+    with scenarios {
+  set_time_limit(120s)
+  write = each(Write.all)
+  on_race_night(() => check_all_or_nothing(write.arguments, reads: whole_record))
+}
+
+test "a crash while a club is started leaves it started or not" with scenarios {
+  on_new_machine(() => check_all_or_nothing("init --cap 100", reads: ["settings"]))
+}
+
+test "every race that was reported survives a power loss" with scenarios {
+  on_race_night(() => {
+    printed = output("race second sheet.csv")
+    ratings = output("ratings")
+    power_loss()
+    expect output("results second") == printed and output("ratings") == ratings
+  })
+}
+
+test "a race entered beside another command acts as if one ran after the other" with scenarios {
+  set_time_limit(120s)
+  other = each(
+    "race second sheet.csv",
+    "race third sheet.csv",
+    "undo first",
+    "settings --cap 100",
+    "ratings",
+  )
+  on_race_night(() => {
+    if each(true, false) {
+      check_concurrent("race second sheet.csv", other, reads: whole_record)
+    } else {
+      check_concurrent(other, "race second sheet.csv", reads: whole_record)
+    }
+  })
+}
+
+test "only one of two clubs started at once is kept" with scenarios {
+  on_new_machine(() => check_concurrent("init --cap 1", "init --cap 2", reads: ["settings"]))
+}
+
+test "a full disk is reported, and the race can be entered once there's room" with scenarios {
+  on_race_night(() => {
+    ratings = output("ratings")
+    set_disk_fault(:full)
+    failed = run_command("race second sheet.csv")
+    expect failed.exit_code == 3 and failed.stderr.starts_with("handicap: nothing was saved: ")
+    expect output("ratings") == ratings
+
+    set_disk_fault(:ok)
+    _ = output("race second sheet.csv")
+  })
+}
+
+test "a race whose output is lost is still saved, and the exit code says so" with scenarios {
+  on_race_night(() => {
+    process = start_command("race second sheet.csv")
+    process.close_output()
+    expect process.wait_for_exit(1m) == 4
+    expect output("races").contains("second")
   })
 }
