@@ -270,3 +270,107 @@ test "a race whose output is lost is still saved, and the exit code says so" wit
     expect output("races").contains("second")
   })
 }
+
+// A plain model, which shares no code with the program. It keeps a whole copy of the fleet for each
+// race, and undoes a race by going back to the copy.
+type ModelBoat { rating: Int, past: List<(Int, Int)> = [] }  // Each ratio, with its rating then.
+type ModelRules { cap: Int = 20_000, trim: Int = 1, window: Int = 5 }
+
+type Outing = absent | retired | near(u8) | far(u16)
+type Small = Int where 0 <= it <= 2
+
+type Step =
+  | race([Outing; 4])
+  | series([Outing; 4], [Outing; 4], [Outing; 4])
+  | undo
+  | rules(cap: u16, trim: Small, spare: Small)
+
+fn seconds_of(outing: Outing) -> Int? {
+  match outing {
+    :near(extra) => 3600 + Int(extra)
+    :far(extra) => 1 + Int(extra)
+    :absent | :retired => none
+  }
+}
+
+fn nearest(dividend: i128, divisor: i128) -> Int {
+  Int(dividend / divisor) + if 2 * (dividend % divisor) >= divisor { 1 } else { 0 }
+}
+
+fn mean_without_extremes(take values: List<Int>, trim: Int) -> Int {
+  for _ in 0..trim {
+    _ = values.remove(values.find_min_by(value => value) else panic("there are enough"))
+    _ = values.remove(values.find_max_by(value => value) else panic("there are enough"))
+  }
+
+  nearest(values.sum(), values.size)
+}
+
+fn model_race(
+  take fleet: List<ModelBoat>,
+  outings: [Outing],
+  rules: ModelRules,
+) -> List<ModelBoat> {
+  var corrected = List<Int>()
+  for at, boat in fleet {
+    if seconds_of(outings[at]) is some(seconds) { corrected.push(seconds * boat.rating) }
+  }
+
+  if corrected.size < 2 { return fleet }
+  median = mean_without_extremes(corrected, (corrected.size - 1) / 2)
+  for at in 0..fleet.size {
+    seconds = seconds_of(outings[at]) else continue
+    rating = fleet[at].rating
+    fleet[at].past.push((nearest(i128(median) * 1_000_000, seconds * rating), rating))
+    recent = fleet[at].past.last_items(rules.window)
+      .map(((ratio, then)) => nearest(i128(ratio) * then, rating))
+    if recent.size <= 2 * rules.trim { continue }
+    wanted = nearest(i128(rating) * mean_without_extremes(recent, rules.trim), 1_000_000)
+    fleet[at].rating = max(min(wanted, rating + rules.cap), max(rating - rules.cap, 1))
+  }
+
+  fleet
+}
+
+// Enters the race in the program and in the model, unless nobody came.
+fn race_both(edit fleets: List<List<ModelBoat>>, outings: [Outing], rules: ModelRules) {
+  var sheet = ""
+  for at, outing in outings {
+    if seconds_of(outing) is some(time) {
+      sheet.add("b{at},{time / 3600}:{(time % 3600 / 60).zero_pad(2)}:{(time % 60).zero_pad(2)}\n")
+    } else if outing is :retired {
+      sheet.add("b{at},DNF\n")
+    }
+  }
+
+  if sheet.is_empty() { return }
+  _ = output("race r{fleets.size}", sheet)
+  fleets.push(model_race(fleets[fleets.size - 1], outings, rules))
+}
+
+test "the printed ratings match a plain model" (steps: List<Step>) with scenarios {
+  on_new_machine(() => {
+    first = [950_000, 1_000_000, 1_000_000, 1_020_000].map(rating => ModelBoat { rating })
+    var fleets: List<List<ModelBoat>> = [first], rules = ModelRules {}
+    _ = output("init")
+    for at, boat in first { _ = output("add b{at} {boat.rating}") }
+
+    for step in steps {
+      match step {
+        :race(outings) => race_both(edit fleets, outings, rules)
+        :series(a, b, c) => for outings in [a, b, c] { race_both(edit fleets, outings, rules) }
+        :undo => if fleets.size > 1 {
+          _ = fleets.pop()
+          _ = output("undo r{fleets.size}")
+        }
+        :rules(cap, trim, spare) => {
+          rules = ModelRules { cap, trim, window: 2 * trim + 1 + spare }
+          _ = output("settings --cap {cap} --trim {trim} --window {rules.window}")
+        }
+      }
+
+      printed = output("ratings").words().filter_map(word => word.to_int())
+      expect printed == fleets[fleets.size - 1].map(boat => boat.rating)
+    }
+  })
+}
