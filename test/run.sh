@@ -1,7 +1,61 @@
 #!/bin/sh
-# Runs the built program, $PROGRAM, in an empty folder.
+# Runs the built program, $PROGRAM, in an empty folder: a large fleet's seasons, kills and damage.
 set -eu
 
-"$PROGRAM" init
-"$PROGRAM" add Auk 900000
-"$PROGRAM" ratings | grep -q '^Auk  *900000$'
+boats=200
+races=300
+
+fail() { echo "$1"; exit 1; }
+
+# Prints a sheet in which each boat has its own pace, some luck, and now and then no finish.
+sheet() {
+  awk -v boats="$boats" -v seed="$1" 'BEGIN {
+    srand(seed)
+    for (boat = 1; boat <= boats; boat++) {
+      time = int(3300 + 3 * boat + 120 * rand())
+      if (rand() < 0.05) printf "b%d,DNF\n", boat
+      else printf "b%d,%d:%02d:%02d\n", boat, time / 3600, time / 60 % 60, time % 60
+    }
+  }'
+}
+
+"$PROGRAM" init > out
+for boat in $(seq "$boats"); do "$PROGRAM" add "b$boat" 1000000 > out; done
+for race in $(seq "$races"); do sheet "$race" | "$PROGRAM" race "r$race" > out; done
+
+# The fastest boat takes about 3360 s and the slowest 3960 s, so their ratings end up near 1.18 to 1.
+"$PROGRAM" ratings > before
+awk '$1 == "b1" { fast = $2 } $1 == "b200" { slow = $2 }
+  END { exit !(fast / slow > 1.14 && fast / slow < 1.22) }' before || fail "the ratings aren't fair"
+
+sheet 0 > sheet.csv
+"$PROGRAM" race last sheet.csv > out
+"$PROGRAM" ratings > after
+if cmp -s before after; then fail "the race moved no rating"; fi
+"$PROGRAM" undo last > out
+
+# However early the kill comes, entering the race again leaves it counted exactly once.
+for delay in $(seq 0 4 80); do
+  "$PROGRAM" race last sheet.csv > out &
+  sleep "$(printf '0.%03d' "$delay")"
+  kill -9 $! 2> err || true
+  wait $! 2> err || true
+  "$PROGRAM" ratings > now
+  cmp -s now before || cmp -s now after || fail "a kill after $delay ms left part of a race"
+  "$PROGRAM" race last sheet.csv > out 2> err || grep -q 'already been entered' err
+  "$PROGRAM" ratings | cmp - after
+  "$PROGRAM" undo last > out
+  "$PROGRAM" ratings | cmp - before
+done
+
+# Damage in the middle of the log is reported, and never read as a shorter history.
+for log in data/club.0 data/club.1; do
+  if [ "$(wc -c < "$log")" -gt 200000 ]; then
+    printf 'damage' | dd of="$log" bs=1 seek=100000 conv=notrunc 2> err
+  fi
+done
+for command in "ratings" "race again sheet.csv"; do
+  code=0
+  "$PROGRAM" $command > out 2> err || code=$?
+  [ "$code" = 3 ] || fail "$command exited with $code on a damaged log"
+done
