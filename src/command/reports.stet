@@ -45,7 +45,8 @@ internal fn results(state: Club, name: Name) -> Text {
   ranked = race.entries.entry_list().sorted_by(item => rank(item.value))
   var rows: List<List<Text>> = [heading("Boat")]
   for item in ranked {
-    rows.push(entry_row(state.boats[item.key].name.text, item.value))
+    boat = state.boats.get(item.key) else panic("a boat that has raced is never removed")
+    rows.push(entry_row(boat.name.text, item.value))
   }
 
   "{race.name.text}: fleet time {time_or_dash(race.fleet_time)}\n{columns(rows)}"
@@ -88,6 +89,8 @@ fn number_or_dash(number: Int?) -> Text {
 
 // Lines up a table that has names in its first column and figures in the others.
 fn columns(rows: [List<Text>]) -> Text {
+  require rows.size > 0
+
   unicode.format_table(rows, List.filled_by(rows[0].size, at => if at == 0 {
     :left
   } else {

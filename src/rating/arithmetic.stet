@@ -1,5 +1,6 @@
 // The arithmetic of handicaps, all in integers. Every division rounds to the nearest, halves up.
 pub module
+must only panic explicitly
 
 // A rating or a ratio of exactly 1, in parts per million.
 pub const unity = 1_000_000

@@ -3,6 +3,7 @@
 // A boat's current rating isn't stored. It's whatever its latest race left it with, so dropping a
 // race from the end of the list is all that it takes to undo it.
 pub module
+must only panic explicitly
 
 import bytes { Bytes }
 import unicode
@@ -156,7 +157,7 @@ fn Club.add_race(edit self, take race: Race) {
   // No rating moves by more than the cap.
   claim every key: Text {
     if (old self).rating(key) is some(before) {
-      @rating(key) is some(after) and (after - before).abs() <= @settings.cap
+      @rating(key) is some(after) and (after - before).abs() <= old @settings.cap
     }
   }
 
@@ -183,6 +184,10 @@ pub fn Club.allows(self, race: Race) -> Bool {
 }
 
 fn Club.undo_race(edit self, name: Name) {
+  claim succeeds == ((old @races).last()?.name.key == name.key)
+  claim if succeeds { identical(@races, (old @races)[..(old @races).size - 1]) }
+  claim identical(@boats, old @boats)
+
   asked = @race(name)
   latest = @races[@races.size - 1]
   if latest.name.key != name.key { fail Refusal.not_latest_race(asked.name, latest.name) }

@@ -1,5 +1,6 @@
 // Works out what a race's results do to the ratings.
 pub module
+must only panic explicitly
 
 import ./arithmetic { Microseconds, Overflow, Rating, Ratio }
 import ./club { Club, Entry, Finish, Name, Race, Refusal }
