@@ -82,13 +82,13 @@ fn lock(folder: Path, shared: Bool) -> io.Lock {
 // Opening a log creates it, which a mistyped folder's name mustn't lead to.
 fn lock_existing(folder: Path, shared: Bool) -> io.Lock {
   held = lock(folder, shared)
-  has_log = log_files(folder).any(file => io.exists(file)) catch e {
-    fail Problem.unreadable("{e}")
-  }
+  has_log = log_files(folder).any(has_contents) catch e { fail Problem.unreadable("{e}") }
 
   if not has_log { fail Problem.no_club }
   held
 }
+
+fn has_contents(file: Path) -> Bool { io.stat(file) is some(found) and found.size > 0 }
 
 fn open(folder: Path, edit replay: Replay) -> wal.BlockingLog {
   log = wal.open_blocking(folder, log_name, record => replay.add(record)) catch e {
@@ -110,6 +110,4 @@ fn append(edit log: wal.BlockingLog, change: Change) {
   }
 }
 
-fn unreadable(cause: error.Error) -> Problem {
-  if cause.cause is :missing { :no_club } else { :unreadable(cause.operator_message()) }
-}
+fn unreadable(cause: error.Error) -> Problem { :unreadable(cause.operator_message()) }

@@ -68,3 +68,19 @@ test "a damaged byte is reported, and never changes the club" {
     expect loaded == saved
   }
 }
+
+test "a log that has lost one of its files is reported as damage, and not as no club" {
+  _ = create("club", default_settings)
+  io.remove("club/club.0")
+  expect load("club") fails Problem.unreadable(_)
+  expect create("club", default_settings) fails Problem.unreadable(_)
+}
+
+test "a log that has lost only its spare file is reported, and mended by the next change" {
+  _ = create("club", default_settings)
+  io.remove("club/club.1")
+  expect load("club") fails Problem.unreadable(_)
+  expect create("club", default_settings) fails Problem.club_exists
+  saved = save(add_auk())
+  expect load("club") == saved
+}
