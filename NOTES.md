@@ -24,3 +24,20 @@
 5. After a crash, every race that I was told is saved is still there, with the same ratings, and the
    one that I was entering is there whole or not at all.
 6. No race counts twice, even if I enter it again after a crash.
+
+## Other rules
+- Every division rounds to the nearest, with halves up. Corrected times are kept to the microsecond,
+  and only shown to the second.
+- A rating never falls below 1 part per million.
+- A race with fewer than two finishers is recorded, but gives no ratios and moves no rating.
+- A race in which a boat got no ratio takes no place in its window, and ratios don't expire with age.
+- DNF is the only result without a time. Leave a boat that didn't start off the sheet.
+- A sheet is refused whole if it's empty, has a bad line or an unknown boat, lists a boat twice, or
+  leads to a number that doesn't fit in 64 bits.
+- A clock time after midnight is written past 24, as in 24:10:00.
+- Names of boats and races ignore case and outer spaces. Each race needs its own name, which is free
+  again once the race is undone.
+- An undone race leaves the histories and the windows. Undo doesn't take back boats or settings.
+- The window has to be more than twice the trim. New settings only apply to later races.
+- A boat can only be removed while it has no races, which is how to mend a mistyped name or rating.
+- Commands on the same club wait their turn.
