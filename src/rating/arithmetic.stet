@@ -30,6 +30,16 @@ pub spec fn is_rounded(quotient: Int, dividend: Int, divisor: Int) -> Bool {
   -divisor < 2 * (quotient * divisor - dividend) <= divisor
 }
 
+// The one quotient that `is_rounded` allows, however large. It's 0 if there's no such division.
+pub spec fn nearest(dividend: Int, divisor: Int) -> Int {
+  claim result >= 0
+  claim if dividend >= 0 and divisor >= 1 { is_rounded(result, dividend, divisor) }
+
+  if dividend < 0 or divisor < 1 { 0 } else { (2 * dividend + divisor) / (2 * divisor) }
+}
+
+pub spec fn fits(number: Int) -> Bool { number <= Int.max_value() }
+
 pub fn corrected_time(elapsed: Seconds, rating: Rating) -> Microseconds fails Overflow {
   claim fails == (elapsed * rating > Int.max_value())
   claim if succeeds { result == elapsed * rating }
@@ -64,7 +74,7 @@ pub fn trimmed_mean(values: [Ratio], trim: Count) -> Ratio? {
   mean
 }
 
-proof fn counts_a_run(values: [Ratio], start: Int, end: Int, passes: fn(Ratio) -> Bool) {
+proof fn counts_a_run(values: [Int], start: Int, end: Int, passes: fn(Int) -> Bool) {
   require 0 <= start <= end <= values.size, every at in start..end { passes(values[at]) }
   claim values.count(passes) >= end - start
 
@@ -72,19 +82,44 @@ proof fn counts_a_run(values: [Ratio], start: Int, end: Int, passes: fn(Ratio) -
   count_join(values[..end], values[end..], passes)
 }
 
+spec fn in_order(values: [Int]) -> [Int] { values.sorted() }
+
+// The middle value, or halfway between the two middle ones.
+pub spec fn median(values: [Int]) -> Int {
+  ordered = in_order(values)
+  middle = values.size / 2
+  if values.is_empty() { return 0 }
+  if values.size % 2 == 1 { return ordered[middle] }
+  nearest(ordered[middle - 1] + ordered[middle], 2)
+}
+
 // The fleet's time is the median, so that one boat's disaster doesn't flatter all the others. A
 // lone finisher has no fleet to be compared with.
 pub fn fleet_time(corrected_times: [Microseconds]) -> Microseconds? {
   claim (result is none) == (corrected_times.size < 2)
+  claim if result is some(fleet) { fleet == median(corrected_times) }
+
+  // Half of the boats or more were at least this fast, and half or more were at least this slow.
+  claim if result is some(fleet) {
+    2 * corrected_times.count(time => time <= fleet) >= corrected_times.size
+      and 2 * corrected_times.count(time => time >= fleet) >= corrected_times.size
+  }
 
   if corrected_times.size < 2 { return none }
   ordered = corrected_times.sorted()
   lower = ordered[(ordered.size - 1) / 2]
   upper = ordered[ordered.size / 2]
-  Int((i128(lower) + upper + 1) / 2)
+  fleet = Int((i128(lower) + upper + 1) / 2)
+
+  prove ordered == in_order(corrected_times)
+  prove fleet == nearest(lower + upper, 2)
+  proof counts_a_run(ordered, 0, (ordered.size + 1) / 2, time => time <= fleet)
+  proof counts_a_run(ordered, ordered.size / 2, ordered.size, time => time >= fleet)
+  fleet
 }
 
 pub fn ratio_to_fleet(fleet: Microseconds, corrected: Microseconds) -> Ratio fails Overflow {
+  claim succeeds == fits(nearest(fleet * unity, corrected))
   claim if succeeds { is_rounded(result, fleet * unity, corrected) }
 
   scaled(fleet, unity, corrected)
@@ -93,13 +128,22 @@ pub fn ratio_to_fleet(fleet: Microseconds, corrected: Microseconds) -> Ratio fai
 // Returns the ratio that an earlier race would have given, had the boat been rated as it is now.
 // Without this, a result that has already moved the rating would go on moving it.
 pub fn restated(ratio: Ratio, rating_then: Rating, rating_now: Rating) -> Ratio fails Overflow {
+  claim succeeds == fits(nearest(ratio * rating_then, rating_now))
   claim if succeeds { is_rounded(result, ratio * rating_then, rating_now) }
 
   scaled(ratio, rating_then, rating_now)
 }
 
+// The rating that's closest to `wanted`, of those that one race may lead to.
+pub spec fn capped(wanted: Int, rating: Int, cap: Int) -> Int {
+  lowest = max(rating - cap, 1)
+  if wanted < lowest { lowest } else if wanted > rating + cap { rating + cap } else { wanted }
+}
+
 // Multiplies the rating by the mean ratio, or goes as far toward that as the cap allows.
 pub fn adjusted(rating: Rating, mean: Ratio, cap: Cap) -> Rating fails Overflow {
+  claim succeeds == fits(nearest(rating * mean, unity))
+  claim if succeeds { result == capped(nearest(rating * mean, unity), rating, cap) }
   claim if succeeds { rating - cap <= result <= rating + cap }
 
   // Beating the fleet never eases a boat's handicap, and trailing it never makes it harder.
@@ -117,6 +161,8 @@ pub fn adjusted(rating: Rating, mean: Ratio, cap: Cap) -> Rating fails Overflow 
 
 fn scaled(value: Count, numerator: Count, denominator: Int) -> Count {
   require denominator >= 1
+  claim succeeds == fits(nearest(value * numerator, denominator))
+  claim if succeeds { result == nearest(value * numerator, denominator) }
   claim if succeeds { is_rounded(result, value * numerator, denominator) }
 
   value.mul_div(numerator, denominator, :half_up) else fail Overflow {}
