@@ -10,6 +10,8 @@ internal fn settings(state: Club) -> Text {
 }
 
 internal fn ratings(state: Club) -> Text {
+  claim never panics
+
   var rows: List<List<Text>> = [["Boat", "Rating"]]
   for key in state.boats.keys().sorted() {
     rating = state.rating(key) else panic("every boat has a rating")
@@ -20,6 +22,8 @@ internal fn ratings(state: Club) -> Text {
 }
 
 internal fn history(state: Club, name: Name) -> Text {
+  claim never panics
+
   boat = state.boat(name)
   var rows: List<List<Text>> = [heading("Race")]
   for race in state.races {
@@ -30,6 +34,8 @@ internal fn history(state: Club, name: Name) -> Text {
 }
 
 internal fn races(state: Club) -> Text {
+  claim never panics
+
   var rows: List<List<Text>> = [["Race", "Boats", "Finished", "Fleet time"]]
   for race in state.races {
     finished = race.entries.count((_, entry) => entry.finish is :finished(_))
@@ -41,6 +47,8 @@ internal fn races(state: Club) -> Text {
 
 // Lists the finishers by corrected time, and then the others.
 internal fn results(state: Club, name: Name) -> Text {
+  claim never panics
+
   race = state.race(name)
   ranked = race.entries.entry_list().sorted_by(item => rank(item.value))
   var rows: List<List<Text>> = [heading("Boat")]

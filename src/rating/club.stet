@@ -36,6 +36,12 @@ pub data Entry {
   after: Rating,
 }
 
+// Says whether the corrected time, if there is one, fits in 64 bits.
+pub fn Entry.can_be_corrected(self) -> Bool {
+  :finished(elapsed) = @finish else return true
+  elapsed.checked_mul(@before) is not none
+}
+
 pub data Race {
   name: Name,
   fleet_time: Microseconds?,
@@ -74,6 +80,11 @@ pub type Club {
   claim every race in @races { @race_keys.has(race.name.key) }
   claim every later in 0..@races.size {
     every earlier in 0..later { @races[earlier].name.key != @races[later].name.key }
+  }
+
+  // A boat that has raced stays in the club, and its corrected times can be worked out again.
+  claim every race in @races {
+    every key, entry in race.entries { @boats.has(key) and entry.can_be_corrected() }
   }
 
 pub Club is Equal
@@ -180,6 +191,7 @@ pub fn Club.allows(self, race: Race) -> Bool {
     @rating(key) == entry.before
       and (entry.after - entry.before).abs() <= @settings.cap
       and (entry.finish is :finished(_) or entry.after == entry.before)
+      and entry.can_be_corrected()
   }
 }
 

@@ -33,6 +33,18 @@ test "a boat can be removed only while it has no races" {
   expect club.apply(:remove_boat(name("Tern"))) fails :unknown_boat(_)
 }
 
+test "a boat that missed the latest race stays, until all its own races are undone" {
+  var club = two_boats()
+  club.apply(race("one", 900_000, 900_000, each(Finish.did_not_finish, Finish.finished(3600))))
+  club.apply(:add_race(Race { name: name("two"), fleet_time: none, entries: Map() }))
+  expect club.apply(:remove_boat(name("Auk"))) fails :boat_has_raced(_)
+
+  club.apply(:undo_race(name("two")))
+  club.apply(:undo_race(name("one")))
+  club.apply(:remove_boat(name("Auk")))
+  expect club.rating("auk") is none
+}
+
 test "the window has to outlast the trim" {
   var club = Club.new()
   expect club.apply(:configure(Settings { cap: 1, window: 4, trim: 2 })) fails :window_too_small(_)
@@ -52,6 +64,7 @@ test "a race that breaks a rule is refused" {
   expect club.apply(race("one", 900_000, each(879_999, 920_001))) fails :breaks_the_rules(_)
   expect club.apply(race("one", 950_000, 950_000)) fails :breaks_the_rules(_)
   expect club.apply(race("one", 900_000, 900_001, :did_not_finish)) fails :breaks_the_rules(_)
+  expect club.apply(race("one", 900_000, 900_000, :finished(1 << 60))) fails :breaks_the_rules(_)
   var empty = Club.new()
   expect empty.apply(race("one", 900_000, 900_000)) fails :breaks_the_rules(_)
 }
