@@ -76,8 +76,9 @@ pub type Club {
 }
   claim @settings.window > 2 * @settings.trim
 
-  // No race counts twice.
+  // No race counts twice, and a name is only taken while its race is in the record.
   claim every race in @races { @race_keys.has(race.name.key) }
+  claim every key in @race_keys { has_race(@races, key) }
   claim every later in 0..@races.size {
     every earlier in 0..later { @races[earlier].name.key != @races[later].name.key }
   }
@@ -87,7 +88,20 @@ pub type Club {
     every key, entry in race.entries { @boats.has(key) and entry.can_be_corrected() }
   }
 
+  // Undo aside, nothing that's done to a club moves a rating by more than the cap.
+  claim every method {
+    @races.size < (old @races).size or every key: Text {
+      if (old self).rating(key) is some(before) and @rating(key) is some(after) {
+        (after - before).abs() <= old @settings.cap
+      }
+    }
+  }
+
 pub Club is Equal
+
+pub spec fn has_race(races: [Race], key: Text) -> Bool {
+  any race in races { race.name.key == key }
+}
 
 pub fn Club.new() -> Club { Club {} }
 
@@ -134,12 +148,83 @@ pub fn Club.apply(edit self, take change: Change) fails Refusal {
     }
   }
 
+  // No race moves a rating by more than the cap.
+  claim if old change is :add_race(_) {
+    every key: Text {
+      if (old self).rating(key) is some(before) {
+        @rating(key) is some(after) and (after - before).abs() <= old @settings.cap
+      }
+    }
+  }
+
+  // A boat that didn't finish, or didn't race, keeps its rating.
+  claim if old change is :add_race(race) {
+    every key: Text {
+      if race.entries.get(key)?.finish is not some(:finished(_)) {
+        @rating(key) == (old self).rating(key)
+      }
+    }
+  }
+
+  // A race that keeps the rules and has a new name is accepted, and its ratings take effect.
+  claim if old change is :add_race(race) {
+    succeeds == (not has_race(old @races, race.name.key) and (old self).allows(race))
+  }
+
+  claim if succeeds and old change is :add_race(race) {
+    identical(@races, old @races + [race])
+      and every key, entry in race.entries { @rating(key) == entry.after }
+  }
+
+  // The latest race can be undone, and no other.
+  claim if old change is :undo_race(name) {
+    succeeds == ((old @races).last()?.name.key == name.key)
+  }
+
+  claim if succeeds and old change is :undo_race(_) {
+    identical(@races, (old @races)[..(old @races).size - 1])
+  }
+
+  // A new boat starts at the rating that it's given. Only one that has no races can be removed.
+  claim if old change is :add_boat(boat) {
+    succeeds == not (old @boats).has(boat.name.key)
+      and if succeeds { @rating(boat.name.key) == boat.first_rating }
+  }
+
+  claim if old change is :remove_boat(name) {
+    succeeds == ((old @boats).has(name.key) and not has_raced(old @races, name.key))
+      and if succeeds { not @boats.has(name.key) }
+  }
+
+  // No other change touches a boat.
+  claim if old change is not :add_boat(_) | :remove_boat(_) { identical(@boats, old @boats) }
+  claim every key: Text {
+    concerns_boat(old change, key) or @boats.get(key) == (old @boats).get(key)
+  }
+
+  // The settings are the ones that were last chosen.
+  claim if old change is :configure(chosen) { succeeds == (chosen.window > 2 * chosen.trim) }
+  claim @settings
+    == if succeeds and old change is :configure(chosen) { chosen } else { old @settings }
+
   match take change {
     :configure(settings) => @configure(settings)
     :add_boat(boat) => @add_boat(boat)
     :remove_boat(name) => @remove_boat(name)
     :add_race(race) => @add_race(race)
     :undo_race(name) => @undo_race(name)
+  }
+}
+
+pub spec fn has_raced(races: [Race], key: Text) -> Bool {
+  any race in races { race.entries.has(key) }
+}
+
+pub spec fn concerns_boat(change: Change, key: Text) -> Bool {
+  match change {
+    :add_boat(boat) => boat.name.key == key
+    :remove_boat(name) => name.key == key
+    else => false
   }
 }
 
@@ -160,25 +245,6 @@ fn Club.remove_boat(edit self, name: Name) {
 }
 
 fn Club.add_race(edit self, take race: Race) {
-  claim succeeds == (not (old @race_keys).has((old race).name.key) and (old self).allows(old race))
-  claim if fails { identical(self, old self) }
-  claim if succeeds { identical(@races, old @races + [old race]) }
-  claim identical(@boats, old @boats)
-
-  // No rating moves by more than the cap.
-  claim every key: Text {
-    if (old self).rating(key) is some(before) {
-      @rating(key) is some(after) and (after - before).abs() <= old @settings.cap
-    }
-  }
-
-  // A boat that didn't finish, or didn't race, keeps its rating.
-  claim every key: Text {
-    if (old race).entries.get(key)?.finish is not some(:finished(_)) {
-      @rating(key) == (old self).rating(key)
-    }
-  }
-
   if @race_keys.has(race.name.key) { fail Refusal.race_exists(race.name) }
   if not @allows(race) { fail Refusal.breaks_the_rules(race.name) }
   @race_keys.add(race.name.key)
@@ -196,10 +262,6 @@ pub fn Club.allows(self, race: Race) -> Bool {
 }
 
 fn Club.undo_race(edit self, name: Name) {
-  claim succeeds == ((old @races).last()?.name.key == name.key)
-  claim if succeeds { identical(@races, (old @races)[..(old @races).size - 1]) }
-  claim identical(@boats, old @boats)
-
   asked = @race(name)
   latest = @races[@races.size - 1]
   if latest.name.key != name.key { fail Refusal.not_latest_race(asked.name, latest.name) }
