@@ -88,6 +88,14 @@ pub type Club {
     every key, entry in race.entries { @boats.has(key) and entry.can_be_corrected() }
   }
 
+  // Each race started from the ratings that the races before it had left.
+  claim every at, race in @races {
+    every key, entry in race.entries {
+      @boats.get(key) is some(boat)
+        and entry.before == latest_rating(@races[..at], key, boat.first_rating)
+    }
+  }
+
   // Undo aside, nothing that's done to a club moves a rating by more than the cap.
   claim every method {
     @races.size < (old @races).size or every key: Text {
@@ -185,6 +193,15 @@ pub fn Club.apply(edit self, take change: Change) fails Refusal {
     identical(@races, (old @races)[..(old @races).size - 1])
   }
 
+  // Whenever a race is undone, its boats get back the ratings that they went into it with, and the
+  // others keep theirs.
+  claim if succeeds and old change is :undo_race(_) and (old @races).last() is some(race) {
+    every key: Text {
+      @rating(key)
+        == if race.entries.get(key) is some(entry) { entry.before } else { (old self).rating(key) }
+    }
+  }
+
   // A new boat starts at the rating that it's given. Only one that has no races can be removed.
   claim if old change is :add_boat(boat) {
     succeeds == not (old @boats).has(boat.name.key)
@@ -279,5 +296,31 @@ pub fn undo_restores_every_rating(club: Club, race: Race) -> ProofOnly<Bool> {
   proof_only(
     identical(changed.races, club.races)
       and every key: Text { changed.rating(key) == club.rating(key) }
+  )
+}
+
+// Take a boat through any changes at all. Once the races among them have been undone, the club has
+// its earlier races and the boat its earlier rating, unless an older race was undone or the boat
+// was removed on the way.
+pub fn undo_outlasts_other_changes(club: Club, key: Text, changes: [Change]) -> ProofOnly<Bool> {
+  proved require club.boats.has(key)
+  claim result
+
+  var changed = copy club
+  for change in changes {
+    invariant changed.races.size >= club.races.size
+      and identical(changed.races[..club.races.size], club.races)
+      and changed.boats.get(key) == club.boats.get(key)
+
+    changed.apply(copy change) catch _ { continue }
+    if changed.races.size < club.races.size or not changed.boats.has(key) {
+      return proof_only(true)
+    }
+  }
+
+  proof_only(
+    if changed.races.size == club.races.size {
+      identical(changed.races, club.races) and changed.rating(key) == club.rating(key)
+    }
   )
 }

@@ -85,3 +85,18 @@ test "races are undone from the latest back, and their names can then be used ag
   club.apply(race("one", 900_000, 890_000))
   expect club.rating("auk") == 890_000
 }
+
+test "undo restores the ratings after the cap has shrunk and the boats have changed" {
+  var club = two_boats()
+  club.apply(race("one", 900_000, 920_000))
+  club.apply(:configure(Settings { cap: 5, window: 1, trim: 0 }))
+  club.apply(race("two", 920_000, 920_005))
+  club.apply(:remove_boat(name("Tern")))
+  club.apply(:add_boat(Boat { name: name("Skua"), first_rating: 950_000 }))
+
+  club.apply(:undo_race(name("two")))
+  expect club.rating("auk") == 920_000
+  club.apply(:undo_race(name("one")))
+  expect club.rating("auk") == 900_000
+  expect club.rating("skua") == 950_000 and club.rating("tern") is none and club.settings.cap == 5
+}
