@@ -47,10 +47,31 @@ pub fn corrected_time(elapsed: Seconds, rating: Rating) -> Microseconds fails Ov
   elapsed.checked_mul(rating) else fail Overflow {}
 }
 
+// Sorts by insertion, since std's sort can't take the unlimited numbers of a proof.
+pub spec fn in_order(values: [Int]) -> [Int] {
+  opaque
+
+  claim result.size == values.size and is_permutation(result, values)
+  claim every at in 1..result.size { result[at - 1] <= result[at] }
+
+  last = values.last() else return []
+  others = in_order(values[..values.size - 1])
+  place = others.find_where(value => value > last) else others.size
+  others[..place] + [last] + others[place..]
+}
+
+// The average of all but the `trim` lowest and the `trim` highest values, or 0 if there are too
+// few.
+pub spec fn trimmed(values: [Int], trim: Int) -> Int {
+  if trim < 0 or values.size <= 2 * trim { return 0 }
+  nearest(in_order(values)[trim..values.size - trim].sum(), values.size - 2 * trim)
+}
+
 // Drops the `trim` lowest and the `trim` highest values, and averages the rest. Returns none if
 // that would leave nothing.
 pub fn trimmed_mean(values: [Ratio], trim: Count) -> Ratio? {
   claim (result is none) == (values.size <= 2 * trim)
+  claim if result is some(mean) { mean == trimmed(values, trim) }
   claim if result is some(mean) {
     is_rounded(mean, values.sorted()[trim..values.size - trim].sum(), values.size - 2 * trim)
   }
@@ -65,6 +86,10 @@ pub fn trimmed_mean(values: [Ratio], trim: Count) -> Ratio? {
   kept = ordered[trim..values.size - trim]
   total = kept.sum(value => i128(value))
   mean = Int((2 * total + kept.size) / (2 * kept.size))
+
+  prove ordered == in_order(values) by {
+    permutation_sorted(ordered, in_order(values), (a, b) => a < b)
+  }
 
   // The mean lies between the first and last values kept, and `trim` more lie beyond each of those.
   proof sum_bounds(kept, value => value, kept[0], kept[kept.size - 1])
@@ -81,8 +106,6 @@ proof fn counts_a_run(values: [Int], start: Int, end: Int, passes: fn(Int) -> Bo
   count_join(values[..start], values[start..end], passes)
   count_join(values[..end], values[end..], passes)
 }
-
-spec fn in_order(values: [Int]) -> [Int] { values.sorted() }
 
 // The middle value, or halfway between the two middle ones.
 pub spec fn median(values: [Int]) -> Int {
@@ -111,7 +134,10 @@ pub fn fleet_time(corrected_times: [Microseconds]) -> Microseconds? {
   upper = ordered[ordered.size / 2]
   fleet = Int((i128(lower) + upper + 1) / 2)
 
-  prove ordered == in_order(corrected_times)
+  prove ordered == in_order(corrected_times) by {
+    permutation_sorted(ordered, in_order(corrected_times), (a, b) => a < b)
+  }
+
   prove fleet == nearest(lower + upper, 2)
   proof counts_a_run(ordered, 0, (ordered.size + 1) / 2, time => time <= fleet)
   proof counts_a_run(ordered, ordered.size / 2, ordered.size, time => time >= fleet)
@@ -120,6 +146,7 @@ pub fn fleet_time(corrected_times: [Microseconds]) -> Microseconds? {
 
 pub fn ratio_to_fleet(fleet: Microseconds, corrected: Microseconds) -> Ratio fails Overflow {
   claim succeeds == fits(nearest(fleet * unity, corrected))
+  claim if succeeds { result == nearest(fleet * unity, corrected) }
   claim if succeeds { is_rounded(result, fleet * unity, corrected) }
 
   scaled(fleet, unity, corrected)
@@ -129,6 +156,7 @@ pub fn ratio_to_fleet(fleet: Microseconds, corrected: Microseconds) -> Ratio fai
 // Without this, a result that has already moved the rating would go on moving it.
 pub fn restated(ratio: Ratio, rating_then: Rating, rating_now: Rating) -> Ratio fails Overflow {
   claim succeeds == fits(nearest(ratio * rating_then, rating_now))
+  claim if succeeds { result == nearest(ratio * rating_then, rating_now) }
   claim if succeeds { is_rounded(result, ratio * rating_then, rating_now) }
 
   scaled(ratio, rating_then, rating_now)

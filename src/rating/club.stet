@@ -270,12 +270,14 @@ fn Club.add_race(edit self, take race: Race) {
 
 // The log holds adjustments that were worked out earlier, so they're checked and not trusted.
 pub fn Club.allows(self, race: Race) -> Bool {
-  every key, entry in race.entries {
-    @rating(key) == entry.before
-      and (entry.after - entry.before).abs() <= @settings.cap
-      and (entry.finish is :finished(_) or entry.after == entry.before)
-      and entry.can_be_corrected()
-  }
+  every key, entry in race.entries { @allows_entry(key, entry) }
+}
+
+pub fn Club.allows_entry(self, key: Text, entry: Entry) -> Bool {
+  @rating(key) == entry.before
+    and (entry.after - entry.before).abs() <= @settings.cap
+    and (entry.finish is :finished(_) or entry.after == entry.before)
+    and entry.can_be_corrected()
 }
 
 fn Club.undo_race(edit self, name: Name) {

@@ -2,8 +2,9 @@
 pub module
 must only panic explicitly
 
-import ./arithmetic { Microseconds, Overflow, Rating, Ratio }
+import ./arithmetic { Microseconds, Overflow, Rating, Ratio, fits }
 import ./club { Club, Entry, Finish, Name, Race, Refusal }
+import ./formula
 
 // One line of the results sheet.
 pub data Line { boat: Name, finish: Finish }
@@ -17,9 +18,36 @@ pub fn score(club: Club, name: Name, sheet: [Line]) -> Race fails Refusal | List
     every line in sheet { result.entries.get(line.boat.key)?.finish == line.finish }
   }
 
+  // The race has no boats but those on the sheet.
+  claim if succeeds {
+    every key, _ in result.entries {
+      any line in sheet { line.boat.key == key }
+    }
+  }
+
+  // Every figure is the formula's.
+  claim if succeeds {
+    result.name == name and result.fleet_time == formula.fleet_time(club, sheet)
+  }
+
+  claim if succeeds {
+    every line in sheet {
+      result.entries.get(line.boat.key) is some(entry)
+        and formula.gives(club, line, result.fleet_time, entry)
+    }
+  }
+
   fleet_time = arithmetic.fleet_time(corrected_times(club, sheet))
   var entries = Map<Text, Entry>()
-  for line in sheet {
+  for at, line in sheet {
+    invariant every done in sheet[..at] {
+      entries.get(done.boat.key) is some(entry)
+        and entry.finish == done.finish
+        and formula.gives(club, done, fleet_time, entry)
+    }
+
+    invariant every key, entry in entries { club.allows_entry(key, entry) }
+
     if entries.has(line.boat.key) { fail ListedTwice { boat: line.boat } }
     entries[line.boat.key] = score_line(club, line, fleet_time)
   }
@@ -32,6 +60,11 @@ fn rating_of(club: Club, boat: Name) -> Rating {
 }
 
 fn corrected_times(club: Club, sheet: [Line]) -> List<Microseconds> {
+  claim if succeeds { result == formula.finishers_times(club, sheet) }
+  claim if succeeds {
+    every line in sheet { fits(formula.corrected(club, line)) }
+  }
+
   var times = List<Microseconds>()
   for line in sheet {
     if line.finish is :finished(elapsed) {
@@ -43,6 +76,12 @@ fn corrected_times(club: Club, sheet: [Line]) -> List<Microseconds> {
 }
 
 fn score_line(club: Club, line: Line, fleet_time: Microseconds?) -> Entry {
+  proved require fits(formula.corrected(club, line))
+  claim if succeeds { formula.gives(club, line, fleet_time, result) }
+  claim if succeeds {
+    result.finish == line.finish and club.allows_entry(line.boat.key, result)
+  }
+
   before = rating_of(club, line.boat)
   unchanged = Entry { finish: line.finish, ratio: none, mean: none, before, after: before }
   :finished(elapsed) = line.finish else return unchanged
@@ -57,8 +96,14 @@ fn score_line(club: Club, line: Line, fleet_time: Microseconds?) -> Entry {
 
 // Returns `newest` and as many of the boat's latest ratios as fill the window, all at `rating`.
 fn recent_ratios(club: Club, boat: Name, rating: Rating, newest: Ratio) -> List<Ratio> {
+  claim if succeeds { result == formula.window(club, boat.key, rating, newest) }
+
   var ratios: List<Ratio> = [newest]
-  for race in reverse club.races {
+  for at, race in reverse club.races {
+    invariant ratios.size <= club.settings.window
+    invariant ratios + formula.past_ratios(club.races[..at], boat.key, rating)
+      == [newest] + formula.past_ratios(club.races, boat.key, rating)
+
     if ratios.size == club.settings.window { break }
     if race.entries.get(boat.key) is some(entry) and entry.ratio is some(ratio) {
       ratios.push(arithmetic.restated(ratio, entry.before, rating))

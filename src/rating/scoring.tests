@@ -98,3 +98,13 @@ test "a sheet with a stranger, a repeat or an impossible time is refused" {
   expect score(state, name("x"), [a, Line { ..a, boat: name("A") }]) fails ListedTwice { .. }
   expect score(state, name("x"), [Line { ..a, finish: :finished(1 << 60) }]) fails Overflow {}
 }
+
+test "a long window and a deep trim are used in full" {
+  var state = fleet(Settings { cap: 0, window: 11, trim: 4 })
+  for lead in [900, 1, 2, 3, 4, 10, 20, 60, 100, 200, 300] {
+    _ = sail(edit state, [1000, 1000 + lead, 1000 + lead])
+  }
+
+  // The 900 has left the window. That leaves 10, 20 and 60 once four are dropped from each end.
+  expect sail(edit state, [1000, 1400, 1400]).entries["a"].mean == 1_030_000
+}

@@ -1,0 +1,65 @@
+// "How a rating moves" in README.md, in exact arithmetic. Only claims use it, and it calls none of
+// the code that scores a race.
+pub module
+
+import ./arithmetic { capped, median, nearest, trimmed, unity }
+import ./club { Club, Entry, Race }
+import ./scoring { Line }
+
+pub spec fn has_finished(line: Line) -> Bool { line.finish is :finished(_) }
+
+// It's 0 for a boat that isn't in the club.
+pub spec fn rating(club: Club, line: Line) -> Int { club.rating(line.boat.key) else 0 }
+
+pub spec fn corrected(club: Club, line: Line) -> Int {
+  if line.finish is :finished(elapsed) { elapsed * rating(club, line) } else { 0 }
+}
+
+pub spec fn finishers_times(club: Club, sheet: [Line]) -> [Int] {
+  sheet.filter(has_finished).map(line => corrected(club, line))
+}
+
+pub spec fn fleet_time(club: Club, sheet: [Line]) -> Int? {
+  times = finishers_times(club, sheet)
+  if times.size < 2 { none } else { median(times) }
+}
+
+pub spec fn ratio(club: Club, line: Line, fleet: Int) -> Int {
+  nearest(fleet * unity, corrected(club, line))
+}
+
+// All of a boat's ratios, newest first, each restated at `rating_now`.
+pub spec fn past_ratios(races: [Race], key: Text, rating_now: Int) -> [Int] {
+  race = races.last() else return []
+  older = past_ratios(races[..races.size - 1], key, rating_now)
+  entry = race.entries.get(key) else return older
+  recorded = entry.ratio else return older
+  [nearest(recorded * entry.before, rating_now)] + older
+}
+
+// The latest `window` ratios, counting the one from this race.
+pub spec fn window(club: Club, key: Text, rating_now: Int, newest: Int) -> [Int] {
+  ratios = [newest] + past_ratios(club.races, key, rating_now)
+  ratios[..min(ratios.size, club.settings.window)]
+}
+
+// Says that `entry` is exactly what the formula gives for one line of a sheet.
+pub spec fn gives(club: Club, line: Line, fleet: Int?, entry: Entry) -> Bool {
+  opaque
+
+  before = rating(club, line)
+  if entry.finish != line.finish or entry.before != before { return false }
+
+  is_unmoved = entry.mean is none and entry.after == before
+  if not has_finished(line) { return entry.ratio is none and is_unmoved }
+  time = fleet else return entry.ratio is none and is_unmoved
+
+  newest = ratio(club, line, time)
+  ratios = window(club, line.boat.key, before, newest)
+  if ratios.size <= 2 * club.settings.trim { return entry.ratio == newest and is_unmoved }
+
+  mean = trimmed(ratios, club.settings.trim)
+  entry.ratio == newest
+    and entry.mean == mean
+    and entry.after == capped(nearest(before * mean, unity), before, club.settings.cap)
+}
