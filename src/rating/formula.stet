@@ -2,7 +2,7 @@
 // the code that scores a race.
 pub module
 
-import ./arithmetic { capped, median, nearest, trimmed, unity }
+import ./arithmetic { capped, fits, median, nearest, trimmed, unity }
 import ./club { Club, Entry, Race }
 import ./scoring { Line }
 
@@ -62,4 +62,30 @@ pub spec fn gives(club: Club, line: Line, fleet: Int?, entry: Entry) -> Bool {
   entry.ratio == newest
     and entry.mean == mean
     and entry.after == capped(nearest(before * mean, unity), before, club.settings.cap)
+}
+
+// A sheet is sound if it lists the club's own boats, once each, and every number fits in 64 bits.
+pub spec fn is_sound(club: Club, sheet: [Line]) -> Bool {
+  has_no_repeats(sheet) and every line in sheet {
+    club.boats.has(line.boat.key)
+      and fits(corrected(club, line))
+      and figures_fit(club, line, fleet_time(club, sheet))
+  }
+}
+
+pub spec fn has_no_repeats(sheet: [Line]) -> Bool {
+  every later in 0..sheet.size {
+    every earlier in 0..later { sheet[earlier].boat.key != sheet[later].boat.key }
+  }
+}
+
+// Says that the ratios in the boat's window fit, and so does its rating before it's capped.
+pub spec fn figures_fit(club: Club, line: Line, fleet: Int?) -> Bool {
+  opaque
+
+  if not has_finished(line) { return true }
+  time = fleet else return true
+  before = rating(club, line)
+  ratios = window(club, line.boat.key, before, ratio(club, line, time))
+  ratios.all(fits) and fits(nearest(before * trimmed(ratios, club.settings.trim), unity))
 }

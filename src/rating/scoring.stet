@@ -13,6 +13,7 @@ pub data ListedTwice { boat: Name }
 
 // Returns the race with its adjustments. It takes effect when it's applied to the club.
 pub fn score(club: Club, name: Name, sheet: [Line]) -> Race fails Refusal | ListedTwice | Overflow {
+  claim succeeds == formula.is_sound(club, sheet)
   claim if succeeds { club.allows(result) }
   claim if succeeds {
     every line in sheet { result.entries.get(line.boat.key)?.finish == line.finish }
@@ -38,6 +39,7 @@ pub fn score(club: Club, name: Name, sheet: [Line]) -> Race fails Refusal | List
   }
 
   fleet_time = arithmetic.fleet_time(corrected_times(club, sheet))
+  prove fleet_time == formula.fleet_time(club, sheet)
   var entries = Map<Text, Entry>()
   for at, line in sheet {
     invariant every done in sheet[..at] {
@@ -47,7 +49,16 @@ pub fn score(club: Club, name: Name, sheet: [Line]) -> Race fails Refusal | List
     }
 
     invariant every key, entry in entries { club.allows_entry(key, entry) }
+    invariant every key, _ in entries {
+      any earlier in 0..at { sheet[earlier].boat.key == key }
+    }
 
+    invariant formula.has_no_repeats(sheet[..at])
+    invariant every done in sheet[..at] {
+      club.boats.has(done.boat.key) and formula.figures_fit(club, done, fleet_time)
+    }
+
+    prove if entries.has(line.boat.key) { not formula.has_no_repeats(sheet) }
     if entries.has(line.boat.key) { fail ListedTwice { boat: line.boat } }
     entries[line.boat.key] = score_line(club, line, fleet_time)
   }
@@ -60,10 +71,13 @@ fn rating_of(club: Club, boat: Name) -> Rating {
 }
 
 fn corrected_times(club: Club, sheet: [Line]) -> List<Microseconds> {
-  claim if succeeds { result == formula.finishers_times(club, sheet) }
-  claim if succeeds {
-    every line in sheet { fits(formula.corrected(club, line)) }
+  claim succeeds == every line in sheet {
+    if formula.has_finished(line) {
+      club.boats.has(line.boat.key) and fits(formula.corrected(club, line))
+    }
   }
+
+  claim if succeeds { result == formula.finishers_times(club, sheet) }
 
   var times = List<Microseconds>()
   for line in sheet {
@@ -77,6 +91,7 @@ fn corrected_times(club: Club, sheet: [Line]) -> List<Microseconds> {
 
 fn score_line(club: Club, line: Line, fleet_time: Microseconds?) -> Entry {
   proved require fits(formula.corrected(club, line))
+  claim succeeds == (club.boats.has(line.boat.key) and formula.figures_fit(club, line, fleet_time))
   claim if succeeds { formula.gives(club, line, fleet_time, result) }
   claim if succeeds {
     result.finish == line.finish and club.allows_entry(line.boat.key, result)
@@ -96,6 +111,7 @@ fn score_line(club: Club, line: Line, fleet_time: Microseconds?) -> Entry {
 
 // Returns `newest` and as many of the boat's latest ratios as fill the window, all at `rating`.
 fn recent_ratios(club: Club, boat: Name, rating: Rating, newest: Ratio) -> List<Ratio> {
+  claim succeeds == formula.window(club, boat.key, rating, newest).all(fits)
   claim if succeeds { result == formula.window(club, boat.key, rating, newest) }
 
   var ratios: List<Ratio> = [newest]
