@@ -3,5 +3,17 @@
 must only panic explicitly
 
 import command/commands
+import rating/scoring
+import storage/logbook
+
+// No command writes or syncs a file, except through the logbook.
+claim never uses files except [files.read, logbook.create, logbook.update, logbook.load]
+
+// Every race that's logged is one that was just scored.
+claim before logbook.append(_, change) {
+  if change is :add_race(race) {
+    last scoring.score returned scored and identical(race, scored)
+  }
+}
 
 fn main() -> u8 { commands.run() }

@@ -73,6 +73,11 @@ fn remove_boat(folder: Path, boat: Name) -> Text {
 }
 
 fn enter_race(folder: Path, name: Name, file: Path?, chosen: RaceOptions) -> Text {
+  // The whole sheet is scored, under the name that was given.
+  claim before scoring.score(_, scored_as, scored) {
+    scored_as == name and last sheet.parse returned lines and scored == lines
+  }
+
   start = if chosen.start is some(typed) { times.parse(typed) else fail BadStart {} } else { 0 }
 
   // The sheet is read before the club is locked, since someone may be typing it.

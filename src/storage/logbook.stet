@@ -16,6 +16,9 @@ pub type Problem = no_club | club_exists | unreadable(Text) | not_saved(Text) | 
 
 // Starts a club, and makes the folder if it's missing.
 pub fn create(folder: Path, settings: Settings) -> Club {
+  claim before append(_, change) { Club.apply(_, change) returned _ }
+  claim if succeeds { append(_, :configure(settings)) returned _ }
+
   var state = Club.new()
   state.apply(:configure(settings))
 
@@ -34,6 +37,8 @@ pub fn update<E>(folder: Path, decide: fn(Club) -> Change fails E) -> Club {
   // Nothing is logged that the club refused, and nothing is reported that wasn't logged.
   claim before append(_, change) { Club.apply(_, change) returned _ }
   claim if succeeds { wal.BlockingLog.append returned _ }
+  claim wal.BlockingLog.append.calls.size <= 1
+  claim never uses wal.BlockingLog.append except [append]
 
   _lock = lock_existing(folder, shared: false)
   var replay = Replay {}
@@ -47,6 +52,8 @@ pub fn update<E>(folder: Path, decide: fn(Club) -> Change fails E) -> Club {
 
 // Rebuilds the club without changing its files.
 pub fn load(folder: Path) -> Club {
+  claim wal.BlockingLog.append never called
+
   _lock = lock_existing(folder, shared: true)
   var replay = Replay {}
   wal.read(folder, log_name, record => replay.add(record)) catch e { fail unreadable(e) }
@@ -60,6 +67,14 @@ pub fn load(folder: Path) -> Club {
 type Replay { state: Club = Club.new(), has_club: Bool = false }
 
 fn Replay.add(edit self, record: [u8]) -> Bool {
+  // A record is never skipped: it's applied as the change that was logged, or it stops the replay.
+  claim result == (Club.apply returned _)
+  claim before Club.apply(_, applied) {
+    every change: Change {
+      if bytes.spells(record, change) { bytes.is_copy(applied, change) }
+    }
+  }
+
   change = bytes.try_decode<Change>(record) else return false
   @state.apply(change) catch _ { return false }
   @has_club = true
@@ -104,10 +119,17 @@ fn open(folder: Path, edit replay: Replay) -> wal.BlockingLog {
 }
 
 fn append(edit log: wal.BlockingLog, change: Change) {
+  claim before wal.BlockingLog.append(_, record) { bytes.spells(record, change) }
+  claim succeeds == (wal.BlockingLog.append returned _)
+
   log.append(bytes.encode(change)) catch e {
     reason = e.operator_message()
     fail if e.had_no_effect() { Problem.not_saved(reason) } else { Problem.maybe_saved(reason) }
   }
+}
+
+pub proof fn a_change_reads_back(change: Change) {
+  claim bytes.try_decode<Change>(bytes.encode(change)) == change
 }
 
 fn unreadable(cause: error.Error) -> Problem { :unreadable(cause.operator_message()) }
