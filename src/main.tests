@@ -184,15 +184,15 @@ test "only the latest race can be undone" with scenarios {
   })
 }
 
-// Halfway through race night: one race has moved the ratings, and the next one's sheet is ready.
+// Halfway through race night: one race has moved the ratings, and sheet.csv will move them again.
 fn on_race_night(scene: fn()) {
   on_new_machine(() => {
-    write_file("sheet.csv", "Auk,1:05:00\nTern,0:55:00\n")
+    write_file("sheet.csv", "Auk,1:02:00\nTern,0:56:00\n")
     for command in ["init --trim 0", "add Auk 900000", "add Tern 1100000", "add Gull 950000"] {
       _ = output(command)
     }
 
-    _ = output("race first sheet.csv")
+    _ = output("race first", "Auk,1:05:00\nTern,0:55:00\n")
     scene()
   })
 }
@@ -220,8 +220,10 @@ test "a crash while a club is started leaves it started or not" with scenarios {
 
 test "every race that was reported survives a power loss" with scenarios {
   on_race_night(() => {
+    earlier = output("ratings")
     printed = output("race second sheet.csv")
     ratings = output("ratings")
+    expect ratings != earlier
     power_loss()
     expect output("results second") == printed and output("ratings") == ratings
   })
@@ -260,6 +262,32 @@ test "a full disk is reported, and the race can be entered once there's room" wi
     set_disk_fault(:ok)
     _ = output("race second sheet.csv")
   })
+}
+
+test "a race whose own sync fails is reported as in doubt, and counts once if it's repeated"
+    with scenarios {
+  var last_complaint = "", was_saved = false, good_syncs = 0
+  while not was_saved {
+    on_race_night(() => {
+      set_disk_fault(:error_after(good_syncs), optional: true)
+      entered = run_command("race second sheet.csv")
+      set_disk_fault(:ok)
+      was_saved = entered.exit_code == 0
+      if not was_saved {
+        expect entered.exit_code == 3
+        last_complaint = entered.stderr
+        _ = output("race second sheet.csv")
+      }
+
+      power_loss()
+      expect output("races").count("second") == 1
+    })
+
+    good_syncs += 1
+  }
+
+  // The last sync that a save needs is the one for the race's record.
+  expect last_complaint.starts_with("handicap: this may not have been saved")
 }
 
 test "a race whose output is lost is still saved, and the exit code says so" with scenarios {

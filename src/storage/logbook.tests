@@ -84,3 +84,42 @@ test "a log that has lost only its spare file is reported, and mended by the nex
   saved = save(add_auk())
   expect load("club") == saved
 }
+
+// Returns the disks that a kill could leave, one for each step of saving a race.
+fn disks_after_a_kill() -> List<FakeDisk> {
+  var disks = List<FakeDisk>()
+  loop {
+    with Fs, Disk, FileInfo, FileControl = FakeDisk.new() {
+      _ = create("club", default_settings)
+      _ = save(add_auk())
+      Disk.snapshot_at = disks.size
+      _ = save(race_to(900_400))
+      if not Disk.has_snapshot() { return disks }
+      disks.push(Disk.at_snapshot())
+    }
+  }
+}
+
+test "a race that was shown after a kill survives a power loss" {
+  var ratings = Set<Int?>()
+  for disk in take disks_after_a_kill() {
+    with Fs, Disk, FileInfo, FileControl = take disk {
+      shown = load("club")
+      Disk.restart(0)
+      expect load("club") == shown
+      ratings.add(shown.rating("auk"))
+    }
+  }
+
+  expect ratings.size == 2
+}
+
+// Calling it a repeat would tell the secretary that it's saved, which a power loss could belie.
+test "on a full disk after a kill, a race that's entered again isn't called a repeat" {
+  for disk in take disks_after_a_kill() {
+    with Fs, Disk, FileInfo, FileControl = take disk {
+      Disk.fullness = :full
+      expect save(race_to(900_400)) fails Problem.not_saved(_)
+    }
+  }
+}
