@@ -34,6 +34,7 @@
 - DNF is the only result without a time. Leave a boat that didn't start off the sheet.
 - A sheet is refused whole if it's empty, has a bad line or an unknown boat, lists a boat twice, or
   leads to a number that doesn't fit in 64 bits.
+- Results are listed by corrected time, with ties in the sheet's order and non-finishers last.
 - A clock time after midnight is written past 24, as in 24:10:00.
 - Names of boats and races ignore case and outer spaces. Each race needs its own name, which is free
   again once the race is undone.

@@ -100,6 +100,17 @@ test "ratings move from a boat's third ratio" with scenarios {
   })
 }
 
+test "results go by corrected time, with ties in the sheet's order and non-finishers last"
+    with scenarios {
+  with_fleet(() => {
+    _ = output("add Gull 950000")
+    _ = output("add Skua 800000")
+    printed =
+      output("race one", "Skua,DNF\nSea Mew,0:55:00\nAuk,1:02:00\nTern,0:50:00\nGull,0:57:00")
+    expect printed.lines()[2..].map(line => line[..3]) == ["Gul", "Sea", "Ter", "Auk", "Sku"]
+  })
+}
+
 test "a sheet with a mistake is refused whole" with scenarios {
   with_fleet(() => {
     expect run_command("race one", input: "Auk,1:00:00\nGull,DNF")

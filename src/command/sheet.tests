@@ -28,4 +28,22 @@ test "a mistake is reported with its line" {
   expect complaint(each("", "\n \n")) == "there are no results on the sheet"
 }
 
+test "every line of a sheet is read, in order" (finishes: List<Finish>, start: u16) {
+  var text = "first,DNF", expected: List<(Text, Finish)> = [("first", :did_not_finish)]
+  for round in 0..each(1, 100) {
+    for at, finish in finishes {
+      boat = "boat {round}.{at}"
+      time = match finish {
+        :finished(elapsed) => times.format(elapsed.checked_add(start) else continue)
+        :did_not_finish => "DNF"
+      }
+
+      text.add("\n{boat},{time}")
+      expected.push((boat, finish))
+    }
+  }
+
+  expect read(text, start) == expected
+}
+
 test "any text is read or refused" (text: Text, start: Count) { _ = complaint(text, start) }
