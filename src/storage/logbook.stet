@@ -69,6 +69,7 @@ type Replay { state: Club = Club.new(), has_club: Bool = false }
 fn Replay.add(edit self, record: [u8]) -> Bool {
   // A record is never skipped: it's applied as the change that was logged, or it stops the replay.
   claim result == (Club.apply returned _)
+  claim if any change: Change { bytes.spells(record, change) } { Club.apply called }
   claim before Club.apply(_, applied) {
     every change: Change {
       if bytes.spells(record, change) { bytes.is_copy(applied, change) }
