@@ -46,28 +46,43 @@ Ratings, ratios and the cap are integers in parts per million, so 900000 is 0.9.
 NOTES.md gives the reasons for these choices.
 
 ## What's proved, and what's tested
-Proved:
-- No race moves a rating by more than the cap, and a boat that didn't finish or didn't race keeps
-  its rating. Scoring always meets these rules. They're also checked as each race is saved or
-  replayed.
-- The trimmed mean drops exactly `trim` values from each end, and up to `trim` wild values can't
-  pull it outside the range of the others. A mean above 1 never lowers a rating, and one below 1
-  never raises it.
-- The latest race can always be undone. That removes just that race, and undoing a race that was
-  just added gives every boat exactly its earlier rating.
-- No two races in the record have the same name. Telling that two spellings are one name is only
-  tested.
-- Once a club is started, a change is only logged if the club's rules accepted it, and only succeeds
-  if the log took it.
+Proved, for any club, settings and sheet:
+- No race moves a rating by more than the cap. A boat that didn't finish, or isn't on the sheet,
+  keeps its rating. Scoring always meets these rules, and they're also checked as each race is saved
+  or replayed.
+- Scoring gives exactly the figures in "How a rating moves", with the club's own cap, window and
+  trim, and the resulting rating is the one that takes effect. It refuses a sheet only for an
+  unknown boat, a boat that's listed twice, or a number that doesn't fit in 64 bits.
+- Up to `trim` wild ratios can't pull the mean outside the range of the others. At least half of the
+  finishers are at or inside the fleet's time, and at least half at or outside it. A mean above 1
+  never lowers a rating, and one below 1 never raises it.
+- The latest race can always be undone, and no other can. Undoing races, one or several in turn,
+  gives every boat exactly the rating that it had before them, whatever happened to the settings or
+  to other boats in between. That leaves out a boat that was itself added or removed meanwhile.
+- A boat stays in the club while it has a race in the record, and nothing but a race or an undo
+  moves its rating. The reports of ratings, histories, races and results can't panic.
+- No two races in the record have the same name, and a name is free again once its race is undone.
+- A change is only logged if the club's rules accepted it, and only succeeds if the log took it. A
+  race that's logged is the one that was just scored, and the `race` command scores all the lines
+  that it read. Only src/storage writes files.
+- A logged change reads back as it was written. Replaying a record applies just that change, or
+  refuses the record.
+
+Where the proofs stop:
+- They start from the lines that were read from the sheet, and end at the club's record and the
+  bytes that are given to the log. They don't cover the log's files, or what's printed.
+- A replay doesn't score a race again. It checks each boat's starting rating, the cap and the rule
+  for non-finishers, and takes the ratios and means as they were logged.
 
 Only tested:
-- The median, the choice of a boat's recent ratios, and the exact rating that results, against
-  examples and a plain model.
 - Surviving a kill, a power loss or a failing disk at each file operation, rebuilding the same
   ratings from the log, noticing damage, and commands that run at the same time.
-- Reading sheets and printing reports.
+- That each command acts on the club as it was saved and makes the change that was asked for. The
+  printed ratings are compared with a plain model.
+- Telling that two spellings are one name, reading sheets, and what the reports say.
 
 ## The code
-src/rating has the arithmetic and the club's rules, and can't reach a file. src/storage keeps the
-log, and src/command reads the command line and words the answers. Each command replays the whole
-log, which takes about 0.1 s for 3,000 races of 50 boats.
+src/rating has the arithmetic and the club's rules, and can't reach a file. Its formula.stet states
+"How a rating moves" for the proofs, apart from the code that they check. src/storage keeps the log,
+and src/command reads the command line and words the answers. Each command replays the whole log,
+which takes about 0.1 s for 3,000 races of 50 boats.
