@@ -18,6 +18,7 @@ pub type Problem = no_club | club_exists | unreadable(Text) | not_saved(Text) | 
 pub fn create(folder: Path, settings: Settings) -> Club {
   claim before append(_, change) { Club.apply(_, change) returned _ }
   claim if succeeds { append(_, :configure(settings)) returned _ }
+  claim never uses wal.BlockingLog.append except [append]
 
   var state = Club.new()
   state.apply(:configure(settings))
