@@ -1,7 +1,7 @@
 // These tests run the real main on a simulated machine.
 import server/scenarios {
-  CommandResult, check_all_or_nothing, check_concurrent, power_loss, run_command, set_disk_fault,
-  start_command, write_file,
+  CommandResult, check_all_or_nothing, check_concurrent, power_loss, read_file_bytes, run_command,
+  set_disk_fault, start_command, write_file,
 }
 
 fn on_new_machine(scene: fn()) { scenarios.run(main, autostart: false, scene) }
@@ -237,6 +237,15 @@ test "every race that was reported survives a power loss" with scenarios {
     expect ratings != earlier
     power_loss()
     expect output("results second") == printed and output("ratings") == ratings
+  })
+}
+
+test "a log that has lost its last race is reported, and isn't shown or added to" with scenarios {
+  on_race_night(() => {
+    earlier = read_file_bytes("data/club.0") else panic("that's the log")
+    _ = output("race second sheet.csv")
+    write_file("data/club.0", earlier)
+    expect run_command(each("ratings", "race third sheet.csv")).exit_code == 3
   })
 }
 
