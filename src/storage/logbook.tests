@@ -69,6 +69,43 @@ test "a damaged byte is reported, and never changes the club" {
   }
 }
 
+// What's left of a file from some point on.
+type Ruin = cut | zeros | junk
+
+fn ruined(sound: [u8], from: Size, ruin: Ruin) -> List<u8> {
+  var left = copy sound[..from]
+  if ruin is not :cut {
+    left.grow_to(sound.size, if ruin is :zeros { 0 } else { 'x' })
+  }
+
+  left
+}
+
+test "whichever file loses its end, and wherever, the club is found whole or reported as damaged" {
+  _ = create("club", default_settings)
+  _ = save(add_auk())
+  saved = save(race_to(900_400))
+  sound = copy Fs.files
+  ruin = each(Ruin.all)
+  is_writing = each(false, true)
+  for path, contents in sound {
+    used = contents.find_last_where(byte => byte != 0) else continue
+    for from in 0..=used {
+      Fs.files = sound
+      Fs.files[path] = ruined(contents, from, ruin)
+      found = (if is_writing {
+        save(:configure(default_settings))
+      } else {
+        load("club")
+      }) catch Problem.unreadable(_) {
+        continue
+      }
+
+      expect found == saved
+    }
+  }
+}
+
 test "a log that has lost one of its files is reported as damage, and not as no club" {
   _ = create("club", default_settings)
   io.remove("club/club.0")
