@@ -24,6 +24,7 @@
 5. After a crash, every race that I was told is saved is still there, with the same ratings, and the
    one that I was entering is there whole or not at all.
 6. No race counts twice, even if I enter it again after a crash.
+7. If the log has lost a change that club.count counted, I'm told, and nothing is shown or added.
 
 ## Other rules
 - Every division rounds to the nearest, with halves up. Corrected times are kept to the microsecond,
@@ -41,4 +42,5 @@
 - An undone race leaves the histories and the windows. Undo doesn't take back boats or settings.
 - The window has to be more than twice the trim. New settings only apply to later races.
 - A boat can only be removed while it has no races, which is how to mend a mistyped name or rating.
+- If club.count can't be updated, the change still stands, with a warning. The next change mends it.
 - Commands on the same club wait their turn.

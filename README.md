@@ -28,8 +28,10 @@ A sheet is CSV with no header. Its times are elapsed times, or clock times if yo
 `handicap --help` lists the other commands: `settings`, `remove`, `races` and `results`.
 
 After a crash, just repeat the last command. If it had been saved, it won't take effect twice. To
-back up, copy the whole folder while no command is running. A copy that was cut short can look like
-an earlier record, with no error.
+back up, copy the whole folder while no command is running. Beside the log, club.count says how many
+changes have been saved, so a log that has lost its end is refused as damaged. If you have no
+backup, remove that file to go on with what's left. A copy that lacks it can't be checked in this
+way, so see that it was copied.
 
 The exit code is 1 if the request is refused, 2 for a wrong command line, 3 if the record can't be
 read or saved, and 4 if the command was carried out but its output was lost.

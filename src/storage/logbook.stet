@@ -7,8 +7,10 @@ pub module
 import bytes
 import error
 import io
+import rating/arithmetic { Count }
 import rating/club { Change, Club, Settings }
 import server/wal
+import ./tally
 
 const log_name = "club"
 
@@ -27,8 +29,9 @@ pub fn create(folder: Path, settings: Settings) -> Club {
   _lock = lock(folder, shared: false)
   var replay = Replay {}
   var log = open(folder, edit replay)
-  if replay.has_club { fail Problem.club_exists }
+  if replay.changes > 0 { fail Problem.club_exists }
   append(edit log, :configure(settings))
+  tally.write(folder, 1)
   state
 }
 
@@ -44,10 +47,12 @@ pub fn update<E>(folder: Path, decide: fn(Club) -> Change fails E) -> Club {
   _lock = lock_existing(folder, shared: false)
   var replay = Replay {}
   var log = open(folder, edit replay)
+  replayed = replay.changes
   var state = replay.finish()
   change = decide(state)
   state.apply(copy change)
   append(edit log, change)
+  tally.write(folder, replayed + 1)
   state
 }
 
@@ -58,6 +63,7 @@ pub fn load(folder: Path) -> Club {
   _lock = lock_existing(folder, shared: true)
   var replay = Replay {}
   wal.read(folder, log_name, record => replay.add(record)) catch e { fail unreadable(e) }
+  _ = uncounted_changes(folder, replay)
 
   // A run that was killed may have left a record unsynced. Once shown, it mustn't be lost.
   io.sync_all(log_files(folder)) catch e { fail Problem.unreadable("{e}") }
@@ -65,7 +71,7 @@ pub fn load(folder: Path) -> Club {
 }
 
 // A log with no records is what's left if a crash interrupts `create`, and isn't a club yet.
-type Replay { state: Club = Club.new(), has_club: Bool = false }
+type Replay { state: Club = Club.new(), changes: Size = 0 }
 
 fn Replay.add(edit self, record: [u8]) -> Bool {
   // A record is never skipped: it's applied as the change that was logged, or it stops the replay.
@@ -79,13 +85,23 @@ fn Replay.add(edit self, record: [u8]) -> Bool {
 
   change = bytes.try_decode<Change>(record) else return false
   @state.apply(change) catch _ { return false }
-  @has_club = true
+  @changes += 1
   true
 }
 
 fn Replay.finish(take self) -> Club {
-  if not @has_club { fail Problem.no_club }
+  if @changes == 0 { fail Problem.no_club }
   @state
+}
+
+// Returns how many more changes were replayed than the tally has. Fewer means that some are lost.
+fn uncounted_changes(folder: Path, replay: Replay) -> Count {
+  found = tally.read(folder) catch e { fail Problem.unreadable("{e}") }
+  remedy = "Restore a backup, or remove {tally.file(folder)} to go on with what the log has"
+  counted = found else fail Problem.unreadable("its count of changes is damaged. {remedy}")
+  Count.of(replay.changes - counted) else fail Problem.unreadable(
+    "the log has only {replay.changes} of the {counted} changes that were saved. {remedy}"
+  )
 }
 
 fn log_files(folder: Path) -> List<Path> { ["{folder}/{log_name}.0", "{folder}/{log_name}.1"] }
@@ -99,7 +115,8 @@ fn lock(folder: Path, shared: Bool) -> io.Lock {
 // Opening a log creates it, which a mistyped folder's name mustn't lead to.
 fn lock_existing(folder: Path, shared: Bool) -> io.Lock {
   held = lock(folder, shared)
-  has_log = log_files(folder).any(has_contents) catch e { fail Problem.unreadable("{e}") }
+  files = log_files(folder) + [tally.file(folder)]
+  has_log = files.any(has_contents) catch e { fail Problem.unreadable("{e}") }
 
   if not has_log { fail Problem.no_club }
   held
@@ -117,6 +134,7 @@ fn open(folder: Path, edit replay: Replay) -> wal.BlockingLog {
     fail Problem.not_saved("there's no room to recover the log after a crash")
   }
 
+  if uncounted_changes(folder, replay) > 0 { tally.write(folder, replay.changes) }
   log
 }
 

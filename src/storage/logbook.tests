@@ -106,6 +106,30 @@ test "whichever file loses its end, and wherever, the club is found whole or rep
   }
 }
 
+test "a club whose log is gone isn't started afresh while its count is there" {
+  _ = create("club", default_settings)
+  for file in log_files("club") { io.remove(file) }
+  expect load("club") fails Problem.unreadable(_)
+  expect create("club", default_settings) fails Problem.unreadable(_)
+}
+
+test "removing the count accepts a log that's short, and the next change starts counting again" {
+  _ = create("club", default_settings)
+  saved = save(add_auk())
+  earlier = io.read("club/club.0")
+  _ = save(race_to(900_400))
+  Fs.files["club/club.0"] = earlier
+  expect load("club") fails Problem.unreadable(
+    "the log has only 2 of the 3 changes that were saved. "
+      + "Restore a backup, or remove club/club.count to go on with what the log has"
+  )
+
+  io.remove("club/club.count")
+  expect load("club") == saved
+  _ = save(race_to(900_500))
+  expect tally.read("club") == 3
+}
+
 test "a log that has lost one of its files is reported as damage, and not as no club" {
   _ = create("club", default_settings)
   io.remove("club/club.0")
@@ -152,11 +176,23 @@ test "a race that was shown after a kill survives a power loss" {
 }
 
 // Calling it a repeat would tell the secretary that it's saved, which a power loss could belie.
-test "on a full disk after a kill, a race that's entered again isn't called a repeat" {
+test "on a full disk after a kill, a race that's entered again isn't called a repeat too soon" {
+  _ = create("club", default_settings)
+  _ = save(add_auk())
+  saved = save(race_to(900_400))
+  finished_log = io.read("club/club.0")
+
   for disk in take disks_after_a_kill() {
     with Fs, Disk, FileInfo, FileControl = take disk {
       Disk.fullness = :full
-      expect save(race_to(900_400)) fails Problem.not_saved(_)
+      if io.read("club/club.0") == finished_log {
+        // The kill came as the count was being written.
+        expect save(race_to(900_400)) fails Refusal.race_exists(_)
+        Disk.restart(0)
+        expect load("club") == saved
+      } else {
+        expect save(race_to(900_400)) fails Problem.not_saved(_)
+      }
     }
   }
 }
