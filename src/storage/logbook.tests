@@ -175,6 +175,19 @@ test "a race that was shown after a kill survives a power loss" {
   expect ratings.size == 2
 }
 
+test "a race that was shown after a kill and a failed sync survives a power loss" {
+  for disk in take disks_after_a_kill() {
+    with Fs, Disk, FileInfo, FileControl = take disk {
+      Disk.failing_syncs = 1
+      _ = load("club") catch _ {}
+      Disk.failing_syncs = 0
+      shown = load("club")
+      Disk.restart(0)
+      expect load("club") == shown
+    }
+  }
+}
+
 // Calling it a repeat would tell the secretary that it's saved, which a power loss could belie.
 test "on a full disk after a kill, a race that's entered again isn't called a repeat too soon" {
   _ = create("club", default_settings)
