@@ -209,3 +209,99 @@ test "on a full disk after a kill, a race that's entered again isn't called a re
     }
   }
 }
+
+// No command makes this many changes to the disk, even if it has to recover the log.
+type Point = Int where 0 <= it < 30
+
+// What goes wrong during a command, after that many of its changes to the disk, or of its syncs.
+type Mishap = nothing | kill(Point) | change_fails(Point) | syncs_fail(Point) | full
+
+// A race's name is padded, so that records end in different blocks.
+type Action = look | enter(padding: u16) | undo
+
+type Turn { action: Action, mishap: Mishap = :nothing, power_loss_seed: u8? = none }
+
+fn change_for(action: Action, state: Club) -> Change {
+  if action is :undo and state.races.last() is some(latest) { return :undo_race(latest.name) }
+  padding = if action is :enter(size) { Int(size) % 5000 } else { 0 }
+  before = state.rating("auk") else panic("Auk was added first")
+  entry = Entry { finish: :finished(3600), ratio: 1, mean: 2, before, after: before + 1 }
+  :add_race(Race {
+    name: name("{state.races.size}{"x".repeat(padding)}"),
+    fleet_time: 3,
+    entries: Map.of_pairs([("auk", entry)]),
+  })
+}
+
+fn arrange(edit disk: FakeDisk, mishap: Mishap) {
+  disk.snapshot_at = if mishap is :kill(point) { point } else { -1 }
+  disk.failing_changes = if mishap is :change_fails(point) { [point] } else { [] }
+  disk.syncs_before_failure = if mishap is :syncs_fail(point) { point } else { none }
+  disk.fullness = if mishap is :full { :full } else { :not_full }
+}
+
+// Given the clubs that the secretary could expect to find before a turn, returns those after it.
+fn take_turn(turn: Turn, earlier: List<Club>) -> List<Club> {
+  var possible = copy earlier, attempted = List<Club>()
+  {
+    if turn.action is :look {
+      shown = load("club")
+      expect earlier.has(shown)
+      possible = [shown]
+    } else {
+      _ = update("club", found => {
+        expect earlier.has(found)
+        change = change_for(turn.action, found)
+        var next = copy found
+        next.apply(copy change)
+        attempted.push(next)
+        change
+      })
+
+      possible = attempted
+    }
+  } catch Problem(problem) {
+    expect turn.mishap is not :nothing
+    if problem is :maybe_saved(_) { possible.extend(attempted) }
+  }
+
+  // A run that was killed told nobody anything.
+  if Disk.has_snapshot() { earlier + attempted } else { possible }
+}
+
+// Fails the test if a change that was reported or shown is lost, or a failed one turns up.
+fn play(turns: [Turn]) {
+  var disk = FakeDisk.new(), possible = List<Club>()
+  with Fs, Disk, FileInfo, FileControl = edit disk {
+    _ = create("club", default_settings)
+    possible.push(save(add_auk()))
+  }
+
+  for turn in turns {
+    arrange(edit disk, turn.mishap)
+    with Fs, Disk, FileInfo, FileControl = edit disk { possible = take_turn(turn, possible) }
+    if disk.has_snapshot() { disk = disk.at_snapshot() }
+    arrange(edit disk, :nothing)
+    if turn.power_loss_seed is some(seed) { disk.restart(seed) }
+  }
+
+  disk.restart(0)
+  with Fs, Disk, FileInfo, FileControl = edit disk { expect possible.has(load("club")) }
+}
+
+fn each_mishap() -> Mishap {
+  point = each(0..30)
+  each(Mishap.kill(point), Mishap.change_fails(point), Mishap.syncs_fail(point))
+}
+
+test "whatever goes wrong in a save and then in a read, what's shown next is never lost" {
+  play([
+    Turn { action: :enter(0), mishap: each_mishap() },
+    Turn { action: :look, mishap: each_mishap() },
+    Turn { action: :look },
+  ])
+}
+
+test "through any run of mishaps, what was reported or shown is never lost" (turns: List<Turn>) {
+  play(turns)
+}
