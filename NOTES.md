@@ -21,8 +21,8 @@
 3. A broken mast doesn't swing my rating: exactly the configured number of my highest and lowest
    ratios are dropped before the rest are averaged.
 4. Undoing a race puts every rating back to exactly what it was.
-5. After a crash, every race that I was told is saved is still there, with the same ratings, and the
-   one that I was entering is there whole or not at all.
+5. After a crash, every race that I was told is saved, or was shown, is still there, with the same
+   ratings, and the one that I was entering is there whole or not at all.
 6. No race counts twice, even if I enter it again after a crash.
 7. If the log has lost a change that club.count counted, I'm told, and nothing is shown or added.
 
@@ -42,5 +42,7 @@
 - An undone race leaves the histories and the windows. Undo doesn't take back boats or settings.
 - The window has to be more than twice the trim. New settings only apply to later races.
 - A boat can only be removed while it has no races, which is how to mend a mistyped name or rating.
-- If club.count can't be updated, the change still stands, with a warning. The next change mends it.
+- If club.count can't be updated, the change still stands, with a warning. The next command mends it.
+- A report only needs to read the folder, unless club.count is missing or behind, as after a crash.
+  Then it recovers the log first, and is refused if the folder is read-only or there's no room.
 - Commands on the same club wait their turn.

@@ -1,7 +1,7 @@
 // These tests run the real main on a simulated machine.
 import server/scenarios {
-  CommandResult, check_all_or_nothing, check_concurrent, power_loss, read_file_bytes, run_command,
-  set_disk_fault, start_command, write_file,
+  CommandResult, check_all_or_nothing, check_concurrent, power_loss, read_file_bytes, remove_file,
+  run_command, set_disk_fault, start_command, write_file,
 }
 
 fn on_new_machine(scene: fn()) { scenarios.run(main, autostart: false, scene) }
@@ -264,6 +264,16 @@ test "a race entered beside another command acts as if one ran after the other" 
     } else {
       check_concurrent(other, "race second sheet.csv", reads: whole_record)
     }
+  })
+}
+
+test "reports that both have to recover the log take turns, with each other or with a race"
+    with scenarios {
+  set_time_limit(120s)
+  other = each("races", "race second sheet.csv")
+  on_race_night(() => {
+    remove_file("data/club.count")
+    check_concurrent("ratings", other, reads: whole_record)
   })
 }
 

@@ -56,17 +56,34 @@ pub fn update<E>(folder: Path, decide: fn(Club) -> Change fails E) -> Club {
   state
 }
 
-// Rebuilds the club without changing its files.
+// Rebuilds the club. It only changes its files if it has to recover them after a crash.
 pub fn load(folder: Path) -> Club {
   claim wal.BlockingLog.append never called
+
+  read_if_all_counted(folder) else recover(folder)
+}
+
+// Returns none if the log has a change that isn't counted, which a power loss might still take
+// away. Syncing it wouldn't do, since a sync can succeed without saving what an earlier one
+// dropped.
+fn read_if_all_counted(folder: Path) -> Club? {
+  claim never uses files except [files.read, lock, io.sync_all]
 
   _lock = lock_existing(folder, shared: true)
   var replay = Replay {}
   wal.read(folder, log_name, record => replay.add(record)) catch e { fail unreadable(e) }
-  _ = uncounted_changes(folder, replay)
+  if uncounted_changes(folder, replay) > 0 { return none }
 
-  // A run that was killed may have left a record unsynced. Once shown, it mustn't be lost.
+  // A save that failed may have removed its record without a sync. Once missed, it mustn't return.
   io.sync_all(log_files(folder)) catch e { fail Problem.unreadable("{e}") }
+  replay.finish()
+}
+
+// Opening the log for writing is what makes all of it safe.
+fn recover(folder: Path) -> Club {
+  _lock = lock_existing(folder, shared: false)
+  var replay = Replay {}
+  _ = open(folder, edit replay) catch Problem.not_saved(reason) { fail Problem.unreadable(reason) }
   replay.finish()
 }
 

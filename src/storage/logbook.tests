@@ -1,3 +1,4 @@
+import file_details
 import system { FakeDisk }
 import rating/club { Boat, Entry, Name, Race, Refusal, default_settings }
 
@@ -113,7 +114,7 @@ test "a club whose log is gone isn't started afresh while its count is there" {
   expect create("club", default_settings) fails Problem.unreadable(_)
 }
 
-test "removing the count accepts a log that's short, and the next change starts counting again" {
+test "removing the count accepts a log that's short, and the counting starts again" {
   _ = create("club", default_settings)
   saved = save(add_auk())
   earlier = io.read("club/club.0")
@@ -161,6 +162,22 @@ fn disks_after_a_kill() -> List<FakeDisk> {
   }
 }
 
+test "a club from before there was a count is read, and gets one" {
+  _ = create("club", default_settings)
+  saved = save(add_auk())
+  io.remove("club/club.count")
+  expect load("club") == saved and tally.read("club") == 2
+}
+
+test "a read-only copy of a sound club can be read" {
+  _ = create("club", default_settings)
+  saved = save(add_auk())
+  for file in io.list_names("club") { file_details.chmod("club/{file}", 0o400) }
+  file_details.chmod("club", 0o500)
+  expect load("club") == saved
+  expect save(race_to(900_400)) fails Problem.unreadable(_)
+}
+
 test "a race that was shown after a kill survives a power loss" {
   var ratings = Set<Int?>()
   for disk in take disks_after_a_kill() {
@@ -202,6 +219,8 @@ test "on a full disk after a kill, a race that's entered again isn't called a re
         // The kill came as the count was being written.
         expect save(race_to(900_400)) fails Refusal.race_exists(_)
         Disk.restart(0)
+        if tally.read("club") == 2 { expect load("club") fails Problem.unreadable(_) }
+        Disk.fullness = :not_full
         expect load("club") == saved
       } else {
         expect save(race_to(900_400)) fails Problem.not_saved(_)
@@ -211,7 +230,7 @@ test "on a full disk after a kill, a race that's entered again isn't called a re
 }
 
 // No command makes this many changes to the disk, even if it has to recover the log.
-type Point = Int where 0 <= it < 30
+type Point = Int where 0 <= it < 40
 
 // What goes wrong during a command, after that many of its changes to the disk, or of its syncs.
 type Mishap = nothing | kill(Point) | change_fails(Point) | syncs_fail(Point) | full
@@ -289,15 +308,24 @@ fn play(turns: [Turn]) {
   with Fs, Disk, FileInfo, FileControl = edit disk { expect possible.has(load("club")) }
 }
 
-fn each_mishap() -> Mishap {
-  point = each(0..30)
+fn each_mishap(changes: Point) -> Mishap {
+  point = each(0..changes)
   each(Mishap.kill(point), Mishap.change_fails(point), Mishap.syncs_fail(point))
 }
 
 test "whatever goes wrong in a save and then in a read, what's shown next is never lost" {
+  // A save makes 15 changes to the disk, and a read that has to recover the log makes under 28.
   play([
-    Turn { action: :enter(0), mishap: each_mishap() },
-    Turn { action: :look, mishap: each_mishap() },
+    Turn { action: :enter(0), mishap: each_mishap(16) },
+    Turn { action: :look, mishap: each_mishap(28) },
+    Turn { action: :look },
+  ])
+}
+
+test "a save in doubt that was then shown to be missing doesn't come back" {
+  play([
+    Turn { action: :enter(0), mishap: :syncs_fail(3) },
+    Turn { action: :look, power_loss_seed: u8(each(0..20)) },
     Turn { action: :look },
   ])
 }
