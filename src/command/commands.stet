@@ -16,6 +16,9 @@ import ./times
 
 // Returns the exit code.
 pub fn run() -> u8 {
+  // The exit code never says that a command was carried out if it failed.
+  claim if result == 0 or result == 4 { perform never failed }
+
   given = cli.read<Options>("handicap") catch e { return cli.report(e) }
   folder: Path = if given.data is some(named) { named.path() } else { "data" }
   output = perform(given.command, folder) catch e {
@@ -40,6 +43,11 @@ pub fn run() -> u8 {
 
 // Returns what to print.
 fn perform(command: Command, folder: Path) -> Text {
+  // No command that changes the club reports success unless the log took a change.
+  claim if succeeds and is_change(command) {
+    logbook.update returned _ or logbook.create returned _
+  }
+
   match command {
     :init(chosen) => reports.settings(logbook.create(folder, chosen.over(default_settings)))
     :settings(chosen) => show_or_change_settings(folder, chosen)
@@ -51,6 +59,15 @@ fn perform(command: Command, folder: Path) -> Text {
     :history(boat) => reports.history(logbook.load(folder), read_name(boat))
     :races => reports.races(logbook.load(folder))
     :results(race) => reports.results(logbook.load(folder), read_name(race))
+  }
+}
+
+spec fn is_change(command: Command) -> Bool {
+  match command {
+    :settings(chosen) =>
+      chosen.cap is not none or chosen.window is not none or chosen.trim is not none
+    :ratings | :history(_) | :races | :results(_) => false
+    else => true
   }
 }
 

@@ -2,9 +2,11 @@
 // the code that scores a race.
 pub module
 
-import ./arithmetic { capped, fits, median, nearest, trimmed, unity }
+import ./arithmetic { capped, fits, median, nearest, trimmed }
 import ./club { Club, Entry, Race }
 import ./scoring { Line }
+
+const million = 1_000_000
 
 pub spec fn has_finished(line: Line) -> Bool { line.finish is :finished(_) }
 
@@ -25,7 +27,7 @@ pub spec fn fleet_time(club: Club, sheet: [Line]) -> Int? {
 }
 
 pub spec fn ratio(club: Club, line: Line, fleet: Int) -> Int {
-  nearest(fleet * unity, corrected(club, line))
+  nearest(fleet * million, corrected(club, line))
 }
 
 // All of a boat's ratios, newest first, each restated at `rating_now`.
@@ -61,7 +63,7 @@ pub spec fn gives(club: Club, line: Line, fleet: Int?, entry: Entry) -> Bool {
   mean = trimmed(ratios, club.settings.trim)
   entry.ratio == newest
     and entry.mean == mean
-    and entry.after == capped(nearest(before * mean, unity), before, club.settings.cap)
+    and entry.after == capped(nearest(before * mean, million), before, club.settings.cap)
 }
 
 // A sheet is sound if it lists the club's own boats, once each, and every number fits in 64 bits.
@@ -87,5 +89,5 @@ pub spec fn figures_fit(club: Club, line: Line, fleet: Int?) -> Bool {
   time = fleet else return true
   before = rating(club, line)
   ratios = window(club, line.boat.key, before, ratio(club, line, time))
-  ratios.all(fits) and fits(nearest(before * trimmed(ratios, club.settings.trim), unity))
+  ratios.all(fits) and fits(nearest(before * trimmed(ratios, club.settings.trim), million))
 }

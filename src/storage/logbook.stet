@@ -100,6 +100,12 @@ fn Replay.add(edit self, record: [u8]) -> Bool {
     }
   }
 
+  // It's applied once, to the club so far, and the outcome is kept and counted.
+  claim Club.apply.calls.size <= 1
+  claim before Club.apply(state, _) { identical(state, old @state) }
+  claim every Club.apply(state, _) returned _ { identical(state, @state) }
+  claim @changes == old @changes + if result { 1 } else { 0 }
+
   change = bytes.try_decode<Change>(record) else return false
   @state.apply(change) catch _ { return false }
   @changes += 1
