@@ -16,4 +16,9 @@ claim before logbook.append(_, change) {
   }
 }
 
+// It's scored against the club that was just replayed from the log.
+claim before scoring.score(club, _, _) {
+  last logbook.Replay.finish returned replayed and identical(club, replayed)
+}
+
 fn main() -> u8 { commands.run() }

@@ -39,10 +39,19 @@ pub fn create(folder: Path, settings: Settings) -> Club {
 // Other runs wait meanwhile.
 pub fn update<E>(folder: Path, decide: fn(Club) -> Change fails E) -> Club {
   // Nothing is logged that the club refused, and nothing is reported that wasn't logged.
-  claim before append(_, change) { Club.apply(_, change) returned _ }
+  claim before append(_, change) {
+    Replay.finish returned _
+      and after Replay.finish(_) returned _ { Club.apply(_, change) returned _ }
+  }
+
   claim if succeeds { wal.BlockingLog.append returned _ }
   claim wal.BlockingLog.append.calls.size <= 1
   claim never uses wal.BlockingLog.append except [append]
+
+  // The club that judges the change is the one that was just replayed.
+  claim before Club.apply(judge, _) {
+    every Replay.finish(_) returned replayed { identical(judge, replayed) }
+  }
 
   _lock = lock_existing(folder, shared: false)
   var replay = Replay {}
