@@ -64,23 +64,26 @@ Proved, for any club, settings and sheet:
 - A boat stays in the club while it has a race in the record, and nothing but a race or an undo
   moves its rating. The reports of ratings, histories, races and results can't panic.
 - No two races in the record have the same name, and a name is free again once its race is undone.
-- A change is only logged if the club's rules accepted it, and only succeeds if the log took it. A
-  race that's logged is the one that was just scored, and the `race` command scores all the lines
-  that it read. Only src/storage writes files.
-- A logged change reads back as it was written. Replaying a record applies just that change, or
-  refuses the record.
+- A change is only logged if the club that was just replayed accepted it. A command that changes the
+  club only succeeds if the log took a change, and never exits with 0 or 4 if the club refused it or
+  its save failed.
+- A race that's logged is the one that was just scored, against the club that was just replayed, and
+  the `race` command scores all the lines that it read. Only src/storage writes files.
+- A logged change reads back as it was written. Replaying a record applies just that change to the
+  club so far, once, or refuses the record.
 
 Where the proofs stop:
 - They start from the lines that were read from the sheet, and end at the club's record and the
-  bytes that are given to the log. They don't cover the log's files, or what's printed.
+  bytes that are given to the log. They don't cover the log's files, its count, or what's printed.
 - A replay doesn't score a race again. It checks each boat's starting rating, the cap and the rule
   for non-finishers, and takes the ratios and means as they were logged.
 
 Only tested:
 - Surviving a kill, a power loss or a failing disk at each file operation, rebuilding the same
-  ratings from the log, noticing damage, and commands that run at the same time.
-- That each command acts on the club as it was saved and makes the change that was asked for. The
-  printed ratings are compared with a plain model.
+  ratings from the log, noticing damage or a lost end, and commands that run at the same time.
+- That nothing that was reported or shown is lost, through runs of several such faults.
+- That a replay is given every saved record, and that each command makes the change that was asked
+  for. The printed ratings are compared with a plain model.
 - Telling that two spellings are one name, reading sheets, and what the reports say.
 
 ## The code
