@@ -17,8 +17,8 @@ claim before logbook.append(_, change) {
 }
 
 // It's scored against the club that was just replayed from the log.
-claim before scoring.score(club, _, _) {
-  last logbook.Replay.finish returned replayed and identical(club, replayed)
+claim before scoring.score(standing, _, _) {
+  last logbook.Replay.finish returned replayed and identical(standing, replayed.standing())
 }
 
 fn main() -> u8 { commands.run() }

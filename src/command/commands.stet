@@ -99,7 +99,7 @@ fn enter_race(folder: Path, name: Name, file: Path?, chosen: RaceOptions) -> Tex
 
   // The sheet is read before the club is locked, since someone may be typing it.
   lines = sheet.parse(read_sheet(file), start)
-  state = logbook.update(folder, before => :add_race(scoring.score(before, name, lines)))
+  state = logbook.update(folder, before => :add_race(scoring.score(before.standing(), name, lines)))
   reports.results(state, name)
 }
 

@@ -113,8 +113,19 @@ pub spec fn has_race(races: [Race], key: Text) -> Bool {
 
 pub fn Club.new() -> Club { Club {} }
 
+// A point in the club's record, which is all that a race entered there depends on.
+pub data Standing { settings: Settings, boats: read Map<Text, Boat>, races: [Race] }
+  where settings.window - settings.trim > settings.trim
+
+// Where the next race would be entered.
+pub fn Club.standing(self) -> Standing {
+  Standing { settings: @settings, boats: @boats, races: @races }
+}
+
 // Returns none if the club has no boat with this key.
-pub fn Club.rating(self, key: Text) -> Rating? {
+pub fn Club.rating(self, key: Text) -> Rating? { @standing().rating(key) }
+
+pub fn Standing.rating(self, key: Text) -> Rating? {
   boat = try @boats.get(key)
   rating_after(@races, key, boat.first_rating)
 }
@@ -176,7 +187,7 @@ pub fn Club.apply(edit self, take change: Change) fails Refusal {
 
   // A race that keeps the rules and has a new name is accepted, and its ratings take effect.
   claim if old change is :add_race(race) {
-    succeeds == (not has_race(old @races, race.name.key) and (old self).allows(race))
+    succeeds == (not has_race(old @races, race.name.key) and (old self).standing().allows(race))
   }
 
   claim if succeeds and old change is :add_race(race) {
@@ -263,17 +274,17 @@ fn Club.remove_boat(edit self, name: Name) {
 
 fn Club.add_race(edit self, take race: Race) {
   if @race_keys.has(race.name.key) { fail Refusal.race_exists(race.name) }
-  if not @allows(race) { fail Refusal.breaks_the_rules(race.name) }
+  if not @standing().allows(race) { fail Refusal.breaks_the_rules(race.name) }
   @race_keys.add(race.name.key)
   @races.push(race)
 }
 
 // The log holds adjustments that were worked out earlier, so they're checked and not trusted.
-pub fn Club.allows(self, race: Race) -> Bool {
+pub fn Standing.allows(self, race: Race) -> Bool {
   every key, entry in race.entries { @allows_entry(key, entry) }
 }
 
-pub fn Club.allows_entry(self, key: Text, entry: Entry) -> Bool {
+pub fn Standing.allows_entry(self, key: Text, entry: Entry) -> Bool {
   @rating(key) == entry.before
     and (entry.after - entry.before).abs() <= @settings.cap
     and (entry.finish is :finished(_) or entry.after == entry.before)

@@ -3,7 +3,7 @@
 pub module
 
 import ./arithmetic { capped, fits, median, nearest, trimmed }
-import ./club { Club, Entry, Race }
+import ./club { Entry, Race, Standing }
 import ./scoring { Line }
 
 const million = 1_000_000
@@ -11,23 +11,23 @@ const million = 1_000_000
 pub spec fn has_finished(line: Line) -> Bool { line.finish is :finished(_) }
 
 // It's 0 for a boat that isn't in the club.
-pub spec fn rating(club: Club, line: Line) -> Int { club.rating(line.boat.key) else 0 }
+pub spec fn rating(standing: Standing, line: Line) -> Int { standing.rating(line.boat.key) else 0 }
 
-pub spec fn corrected(club: Club, line: Line) -> Int {
-  if line.finish is :finished(elapsed) { elapsed * rating(club, line) } else { 0 }
+pub spec fn corrected(standing: Standing, line: Line) -> Int {
+  if line.finish is :finished(elapsed) { elapsed * rating(standing, line) } else { 0 }
 }
 
-pub spec fn finishers_times(club: Club, sheet: [Line]) -> [Int] {
-  sheet.filter(has_finished).map(line => corrected(club, line))
+pub spec fn finishers_times(standing: Standing, sheet: [Line]) -> [Int] {
+  sheet.filter(has_finished).map(line => corrected(standing, line))
 }
 
-pub spec fn fleet_time(club: Club, sheet: [Line]) -> Int? {
-  times = finishers_times(club, sheet)
+pub spec fn fleet_time(standing: Standing, sheet: [Line]) -> Int? {
+  times = finishers_times(standing, sheet)
   if times.size < 2 { none } else { median(times) }
 }
 
-pub spec fn ratio(club: Club, line: Line, fleet: Int) -> Int {
-  nearest(fleet * million, corrected(club, line))
+pub spec fn ratio(standing: Standing, line: Line, fleet: Int) -> Int {
+  nearest(fleet * million, corrected(standing, line))
 }
 
 // All of a boat's ratios, newest first, each restated at `rating_now`.
@@ -40,38 +40,38 @@ pub spec fn past_ratios(races: [Race], key: Text, rating_now: Int) -> [Int] {
 }
 
 // The latest `window` ratios, counting the one from this race.
-pub spec fn window(club: Club, key: Text, rating_now: Int, newest: Int) -> [Int] {
-  ratios = [newest] + past_ratios(club.races, key, rating_now)
-  ratios[..min(ratios.size, club.settings.window)]
+pub spec fn window(standing: Standing, key: Text, rating_now: Int, newest: Int) -> [Int] {
+  ratios = [newest] + past_ratios(standing.races, key, rating_now)
+  ratios[..min(ratios.size, standing.settings.window)]
 }
 
 // Says that `entry` is exactly what the formula gives for one line of a sheet.
-pub spec fn gives(club: Club, line: Line, fleet: Int?, entry: Entry) -> Bool {
+pub spec fn gives(standing: Standing, line: Line, fleet: Int?, entry: Entry) -> Bool {
   opaque
 
-  before = rating(club, line)
+  before = rating(standing, line)
   if entry.finish != line.finish or entry.before != before { return false }
 
   is_unmoved = entry.mean is none and entry.after == before
   if not has_finished(line) { return entry.ratio is none and is_unmoved }
   time = fleet else return entry.ratio is none and is_unmoved
 
-  newest = ratio(club, line, time)
-  ratios = window(club, line.boat.key, before, newest)
-  if ratios.size <= 2 * club.settings.trim { return entry.ratio == newest and is_unmoved }
+  newest = ratio(standing, line, time)
+  ratios = window(standing, line.boat.key, before, newest)
+  if ratios.size <= 2 * standing.settings.trim { return entry.ratio == newest and is_unmoved }
 
-  mean = trimmed(ratios, club.settings.trim)
+  mean = trimmed(ratios, standing.settings.trim)
   entry.ratio == newest
     and entry.mean == mean
-    and entry.after == capped(nearest(before * mean, million), before, club.settings.cap)
+    and entry.after == capped(nearest(before * mean, million), before, standing.settings.cap)
 }
 
 // A sheet is sound if it lists the club's own boats, once each, and every number fits in 64 bits.
-pub spec fn is_sound(club: Club, sheet: [Line]) -> Bool {
+pub spec fn is_sound(standing: Standing, sheet: [Line]) -> Bool {
   has_no_repeats(sheet) and every line in sheet {
-    club.boats.has(line.boat.key)
-      and fits(corrected(club, line))
-      and figures_fit(club, line, fleet_time(club, sheet))
+    standing.boats.has(line.boat.key)
+      and fits(corrected(standing, line))
+      and figures_fit(standing, line, fleet_time(standing, sheet))
   }
 }
 
@@ -82,12 +82,12 @@ pub spec fn has_no_repeats(sheet: [Line]) -> Bool {
 }
 
 // Says that the ratios in the boat's window fit, and so does its rating before it's capped.
-pub spec fn figures_fit(club: Club, line: Line, fleet: Int?) -> Bool {
+pub spec fn figures_fit(standing: Standing, line: Line, fleet: Int?) -> Bool {
   opaque
 
   if not has_finished(line) { return true }
   time = fleet else return true
-  before = rating(club, line)
-  ratios = window(club, line.boat.key, before, ratio(club, line, time))
-  ratios.all(fits) and fits(nearest(before * trimmed(ratios, club.settings.trim), million))
+  before = rating(standing, line)
+  ratios = window(standing, line.boat.key, before, ratio(standing, line, time))
+  ratios.all(fits) and fits(nearest(before * trimmed(ratios, standing.settings.trim), million))
 }

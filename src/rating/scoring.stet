@@ -3,7 +3,7 @@ pub module
 must only panic explicitly
 
 import ./arithmetic { Microseconds, Overflow, Rating, Ratio, fits }
-import ./club { Club, Entry, Finish, Name, Race, Refusal }
+import ./club { Entry, Finish, Name, Race, Refusal, Standing }
 import ./formula
 
 // One line of the results sheet.
@@ -12,9 +12,10 @@ pub data Line { boat: Name, finish: Finish }
 pub data ListedTwice { boat: Name }
 
 // Returns the race with its adjustments. It takes effect when it's applied to the club.
-pub fn score(club: Club, name: Name, sheet: [Line]) -> Race fails Refusal | ListedTwice | Overflow {
-  claim succeeds == formula.is_sound(club, sheet)
-  claim if succeeds { club.allows(result) }
+pub fn score(standing: Standing, name: Name, sheet: [Line]) -> Race
+    fails Refusal | ListedTwice | Overflow {
+  claim succeeds == formula.is_sound(standing, sheet)
+  claim if succeeds { standing.allows(result) }
   claim if succeeds {
     every line in sheet { result.entries.get(line.boat.key)?.finish == line.finish }
   }
@@ -28,99 +29,105 @@ pub fn score(club: Club, name: Name, sheet: [Line]) -> Race fails Refusal | List
 
   // Every figure is the formula's.
   claim if succeeds {
-    result.name == name and result.fleet_time == formula.fleet_time(club, sheet)
+    result.name == name and result.fleet_time == formula.fleet_time(standing, sheet)
   }
 
   claim if succeeds {
     every line in sheet {
       result.entries.get(line.boat.key) is some(entry)
-        and formula.gives(club, line, result.fleet_time, entry)
+        and formula.gives(standing, line, result.fleet_time, entry)
     }
   }
 
-  fleet_time = arithmetic.fleet_time(corrected_times(club, sheet))
-  prove fleet_time == formula.fleet_time(club, sheet)
+  fleet_time = arithmetic.fleet_time(corrected_times(standing, sheet))
+  prove fleet_time == formula.fleet_time(standing, sheet)
   var entries = Map<Text, Entry>()
   for at, line in sheet {
     invariant every done in sheet[..at] {
       entries.get(done.boat.key) is some(entry)
         and entry.finish == done.finish
-        and formula.gives(club, done, fleet_time, entry)
+        and formula.gives(standing, done, fleet_time, entry)
     }
 
-    invariant every key, entry in entries { club.allows_entry(key, entry) }
+    invariant every key, entry in entries { standing.allows_entry(key, entry) }
     invariant every key, _ in entries {
       any earlier in 0..at { sheet[earlier].boat.key == key }
     }
 
     invariant formula.has_no_repeats(sheet[..at])
     invariant every done in sheet[..at] {
-      club.boats.has(done.boat.key) and formula.figures_fit(club, done, fleet_time)
+      standing.boats.has(done.boat.key) and formula.figures_fit(standing, done, fleet_time)
     }
 
     prove if entries.has(line.boat.key) { not formula.has_no_repeats(sheet) }
     if entries.has(line.boat.key) { fail ListedTwice { boat: line.boat } }
-    entries[line.boat.key] = score_line(club, line, fleet_time)
+    entries[line.boat.key] = score_line(standing, line, fleet_time)
   }
 
   Race { name, fleet_time, entries }
 }
 
-fn rating_of(club: Club, boat: Name) -> Rating {
-  club.rating(boat.key) else fail Refusal.unknown_boat(boat)
+fn rating_of(standing: Standing, boat: Name) -> Rating {
+  standing.rating(boat.key) else fail Refusal.unknown_boat(boat)
 }
 
-fn corrected_times(club: Club, sheet: [Line]) -> List<Microseconds> {
+fn corrected_times(standing: Standing, sheet: [Line]) -> List<Microseconds> {
   claim succeeds == every line in sheet {
     if formula.has_finished(line) {
-      club.boats.has(line.boat.key) and fits(formula.corrected(club, line))
+      standing.boats.has(line.boat.key) and fits(formula.corrected(standing, line))
     }
   }
 
-  claim if succeeds { result == formula.finishers_times(club, sheet) }
+  claim if succeeds { result == formula.finishers_times(standing, sheet) }
 
   var times = List<Microseconds>()
   for line in sheet {
     if line.finish is :finished(elapsed) {
-      times.push(arithmetic.corrected_time(elapsed, rating_of(club, line.boat)))
+      times.push(arithmetic.corrected_time(elapsed, rating_of(standing, line.boat)))
     }
   }
 
   times
 }
 
-fn score_line(club: Club, line: Line, fleet_time: Microseconds?) -> Entry {
-  proved require fits(formula.corrected(club, line))
-  claim succeeds == (club.boats.has(line.boat.key) and formula.figures_fit(club, line, fleet_time))
-  claim if succeeds { formula.gives(club, line, fleet_time, result) }
+fn score_line(standing: Standing, line: Line, fleet_time: Microseconds?) -> Entry {
+  proved require fits(formula.corrected(standing, line))
+  claim succeeds
+    == (standing.boats.has(line.boat.key) and formula.figures_fit(standing, line, fleet_time))
+  claim if succeeds { formula.gives(standing, line, fleet_time, result) }
   claim if succeeds {
-    result.finish == line.finish and club.allows_entry(line.boat.key, result)
+    result.finish == line.finish and standing.allows_entry(line.boat.key, result)
   }
 
-  before = rating_of(club, line.boat)
+  before = rating_of(standing, line.boat)
   unchanged = Entry { finish: line.finish, ratio: none, mean: none, before, after: before }
   :finished(elapsed) = line.finish else return unchanged
   fleet = fleet_time else return unchanged
 
   ratio = arithmetic.ratio_to_fleet(fleet, arithmetic.corrected_time(elapsed, before))
-  ratios = recent_ratios(club, line.boat, before, ratio)
-  mean = arithmetic.trimmed_mean(ratios, club.settings.trim)
+  ratios = recent_ratios(standing, line.boat, before, ratio)
+  mean = arithmetic.trimmed_mean(ratios, standing.settings.trim)
     else return Entry { ..unchanged, ratio }
-  Entry { ..unchanged, ratio, mean, after: arithmetic.adjusted(before, mean, club.settings.cap) }
+  Entry {
+    ..unchanged,
+    ratio,
+    mean,
+    after: arithmetic.adjusted(before, mean, standing.settings.cap),
+  }
 }
 
 // Returns `newest` and as many of the boat's latest ratios as fill the window, all at `rating`.
-fn recent_ratios(club: Club, boat: Name, rating: Rating, newest: Ratio) -> List<Ratio> {
-  claim succeeds == formula.window(club, boat.key, rating, newest).all(fits)
-  claim if succeeds { result == formula.window(club, boat.key, rating, newest) }
+fn recent_ratios(standing: Standing, boat: Name, rating: Rating, newest: Ratio) -> List<Ratio> {
+  claim succeeds == formula.window(standing, boat.key, rating, newest).all(fits)
+  claim if succeeds { result == formula.window(standing, boat.key, rating, newest) }
 
   var ratios: List<Ratio> = [newest]
-  for at, race in reverse club.races {
-    invariant ratios.size <= club.settings.window
-    invariant ratios + formula.past_ratios(club.races[..at], boat.key, rating)
-      == [newest] + formula.past_ratios(club.races, boat.key, rating)
+  for at, race in reverse standing.races {
+    invariant ratios.size <= standing.settings.window
+    invariant ratios + formula.past_ratios(standing.races[..at], boat.key, rating)
+      == [newest] + formula.past_ratios(standing.races, boat.key, rating)
 
-    if ratios.size == club.settings.window { break }
+    if ratios.size == standing.settings.window { break }
     if race.entries.get(boat.key) is some(entry) and entry.ratio is some(ratio) {
       ratios.push(arithmetic.restated(ratio, entry.before, rating))
     }

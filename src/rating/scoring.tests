@@ -1,4 +1,4 @@
-import ./club { Boat, Settings }
+import ./club { Boat, Club, Settings }
 
 const boats: List<Text> = ["a", "b", "c", "d", "e"]
 
@@ -22,7 +22,7 @@ fn sail(edit state: Club, times: [Int]) -> Race {
     sheet.push(Line { boat: name(boats[at]), finish })
   }
 
-  race = score(state, name("race {state.races.size}"), sheet)
+  race = score(state.standing(), name("race {state.races.size}"), sheet)
   state.apply(:add_race(race))
   race
 }
@@ -94,9 +94,14 @@ test "a sheet with a stranger, a repeat or an impossible time is refused" {
   state = fleet()
   a = Line { boat: name("a"), finish: :finished(3600) }
   stranger = Line { boat: name("z"), finish: each(Finish.did_not_finish, Finish.finished(3600)) }
-  expect score(state, name("x"), [a, stranger]) fails Refusal.unknown_boat(_)
-  expect score(state, name("x"), [a, Line { ..a, boat: name("A") }]) fails ListedTwice { .. }
-  expect score(state, name("x"), [Line { ..a, finish: :finished(1 << 60) }]) fails Overflow {}
+  expect score(state.standing(), name("x"), [a, stranger]) fails Refusal.unknown_boat(_)
+  expect score(state.standing(), name("x"), [a, Line { ..a, boat: name("A") }]) fails ListedTwice {
+    ..,
+  }
+
+  expect score(state.standing(), name("x"), [
+    Line { ..a, finish: :finished(1 << 60) },
+  ]) fails Overflow {}
 }
 
 test "a long window and a deep trim are used in full" {
