@@ -48,12 +48,16 @@ pub data Race {
   entries: Map<Text, Entry>,  // By the key of the boat's name.
 }
 
+// A race that's amended or struck, with every race that takes the place of it and those after it.
+pub data Correction { race: Name, is_struck: Bool, rescored: List<Race> }
+
 pub type Change =
   | configure(Settings)
   | add_boat(Boat)
   | remove_boat(Name)
   | add_race(Race)
   | undo_race(Name)
+  | correct(Correction)
 
 pub Change is Bytes { is_saved = true }
 
@@ -72,13 +76,14 @@ pub type Club {
   pub readonly settings: Settings = default_settings,
   pub readonly boats: Map<Text, Boat> = Map(),
   pub readonly races: List<Race> = [],
-  race_keys: Set<Text> = Set(),
+  pub readonly race_settings: Map<Text, Settings> = Map(),  // Those that each was entered under.
 }
   claim @settings.window > 2 * @settings.trim
+  claim every _, settings in @race_settings { settings.window > 2 * settings.trim }
 
   // No race counts twice, and a name is only taken while its race is in the record.
-  claim every race in @races { @race_keys.has(race.name.key) }
-  claim every key in @race_keys { has_race(@races, key) }
+  claim every race in @races { @race_settings.has(race.name.key) }
+  claim every key, _ in @race_settings { has_race(@races, key) }
   claim every later in 0..@races.size {
     every earlier in 0..later { @races[earlier].name.key != @races[later].name.key }
   }
@@ -96,9 +101,18 @@ pub type Club {
     }
   }
 
-  // Undo aside, nothing that's done to a club moves a rating by more than the cap.
+  // Corrected or not, no race moves a rating by more than its own cap, or a non-finisher's at all.
+  claim every race in @races {
+    every _, entry in race.entries {
+      @race_settings.get(race.name.key) is some(settings)
+        and (entry.after - entry.before).abs() <= settings.cap
+        and (entry.finish is :finished(_) or entry.after == entry.before)
+    }
+  }
+
+  // Nothing that leaves the earlier races as they are moves a rating by more than the cap.
   claim every method {
-    @races.size < (old @races).size or every key: Text {
+    not starts_with(@races, old @races) or every key: Text {
       if (old self).rating(key) is some(before) and @rating(key) is some(after) {
         (after - before).abs() <= old @settings.cap
       }
@@ -109,6 +123,10 @@ pub Club is Equal
 
 pub spec fn has_race(races: [Race], key: Text) -> Bool {
   any race in races { race.name.key == key }
+}
+
+pub spec fn starts_with(races: [Race], earlier: [Race]) -> Bool {
+  earlier.size <= races.size and identical(races[..earlier.size], earlier)
 }
 
 pub fn Club.new() -> Club { Club {} }
@@ -156,12 +174,17 @@ pub fn Club.race(self, name: Name) -> read Race fails Refusal {
   @races.last_where(race => race.name.key == name.key) else fail Refusal.unknown_race(name)
 }
 
+// Returns how many races came before this one.
+pub fn Club.position(self, name: Name) -> Size fails Refusal {
+  @races.find_last_where(race => race.name.key == name.key) else fail Refusal.unknown_race(name)
+}
+
 // Every change comes through here, whether it's new or replayed from the log.
 pub fn Club.apply(edit self, take change: Change) fails Refusal {
   claim if fails { identical(self, old self) }
 
-  // Only a race, or undoing one, moves a rating.
-  claim if old change is not :add_race(_) | :undo_race(_) {
+  // Only a race, or undoing or correcting one, moves a rating.
+  claim if old change is not :add_race(_) | :undo_race(_) | :correct(_) {
     identical(@races, old @races) and every key: Text {
       if (old self).rating(key) is some(before) and @rating(key) is some(after) { after == before }
     }
@@ -241,6 +264,7 @@ pub fn Club.apply(edit self, take change: Change) fails Refusal {
     :remove_boat(name) => @remove_boat(name)
     :add_race(race) => @add_race(race)
     :undo_race(name) => @undo_race(name)
+    :correct(correction) => @correct(correction)
   }
 }
 
@@ -273,9 +297,9 @@ fn Club.remove_boat(edit self, name: Name) {
 }
 
 fn Club.add_race(edit self, take race: Race) {
-  if @race_keys.has(race.name.key) { fail Refusal.race_exists(race.name) }
+  if @race_settings.has(race.name.key) { fail Refusal.race_exists(race.name) }
   if not @standing().allows(race) { fail Refusal.breaks_the_rules(race.name) }
-  @race_keys.add(race.name.key)
+  @race_settings[race.name.key] = @settings
   @races.push(race)
 }
 
@@ -296,7 +320,42 @@ fn Club.undo_race(edit self, name: Name) {
   latest = @races[@races.size - 1]
   if latest.name.key != name.key { fail Refusal.not_latest_race(asked.name, latest.name) }
   @races.truncate(@races.size - 1)
-  _ = @race_keys.swap_remove(name.key)
+  _ = @race_settings.swap_remove(name.key)
+}
+
+// It works in place, so that replaying a correction doesn't cost a copy of the races before it.
+fn Club.correct(edit self, take correction: Correction) {
+  Correction { race, is_struck, rescored } = take correction
+  at = @position(race)
+  kept = @races[if is_struck { at + 1 } else { at }..]
+  if not have_same_names(rescored, kept) { fail Refusal.breaks_the_rules(race) }
+
+  replaced = @races.split_off(at)
+  @races.append(rescored)
+  if not are_allowed(@races, at, @boats, @race_settings) {
+    @races.truncate(at)
+    @races.append(replaced)
+    fail Refusal.breaks_the_rules(race)
+  }
+
+  if is_struck { _ = @race_settings.swap_remove(race.key) }
+}
+
+fn have_same_names(races: [Race], others: [Race]) -> Bool {
+  races.size == others.size and every at in 0..races.size { races[at].name == others[at].name }
+}
+
+// Says whether each race from `first` on keeps the rules, under its own settings.
+fn are_allowed(
+  races: [Race],
+  first: Size,
+  boats: Map<Text, Boat>,
+  race_settings: Map<Text, Settings>,
+) -> Bool {
+  every at in first..races.size {
+    race_settings.get(races[at].name.key) is some(settings)
+      and Standing { settings, boats, races: races[..at] }.allows(races[at])
+  }
 }
 
 // A race that was just added can always be undone, and every rating is then exactly what it was.
@@ -313,8 +372,8 @@ pub fn undo_restores_every_rating(club: Club, race: Race) -> ProofOnly<Bool> {
 }
 
 // Take a boat through any changes at all. Once the races among them have been undone, the club has
-// its earlier races and the boat its earlier rating, unless an older race was undone or the boat
-// was removed on the way.
+// its earlier races and the boat its earlier rating, unless an older race was undone or corrected,
+// or the boat was removed on the way.
 pub fn undo_outlasts_other_changes(club: Club, key: Text, changes: [Change]) -> ProofOnly<Bool> {
   proved require club.boats.has(key)
   claim result
@@ -325,8 +384,10 @@ pub fn undo_outlasts_other_changes(club: Club, key: Text, changes: [Change]) -> 
       and identical(changed.races[..club.races.size], club.races)
       and changed.boats.get(key) == club.boats.get(key)
 
+    corrects_older = change is :correct(correction)
+      and club.races.any(race => race.name.key == correction.race.key)
     changed.apply(copy change) catch _ { continue }
-    if changed.races.size < club.races.size or not changed.boats.has(key) {
+    if corrects_older or changed.races.size < club.races.size or not changed.boats.has(key) {
       return proof_only(true)
     }
   }

@@ -100,3 +100,57 @@ test "undo restores the ratings after the cap has shrunk and the boats have chan
   expect club.rating("auk") == 900_000
   expect club.rating("skua") == 950_000 and club.rating("tern") is none and club.settings.cap == 5
 }
+
+fn correction(title: Str, is_struck: Bool, rescored: [Change]) -> Change {
+  races = rescored.filter_map(change => if change is :add_race(added) { copy added } else { none })
+  :correct(Correction { race: name(title), is_struck, rescored: races })
+}
+
+// The first race had a cap of 20000 and the second of 5. Today's is 100.
+fn two_races() -> Club {
+  var club = two_boats()
+  club.apply(race("one", 900_000, 920_000))
+  club.apply(:configure(Settings { cap: 5, window: 1, trim: 0 }))
+  club.apply(race("two", 920_000, 920_005))
+  club.apply(:configure(Settings { cap: 100, window: 3, trim: 1 }))
+  club
+}
+
+test "a correction replaces a race and those after it, and undo goes back to the new ratings" {
+  var club = two_races()
+  rescored = [race("one", 900_000, 880_000), race("two", 880_000, 879_995)]
+  club.apply(correction("ONE", false, rescored))
+  expect club.rating("auk") == 879_995 and club.settings.cap == 100
+  club.apply(:undo_race(name("two")))
+  expect club.rating("auk") == 880_000
+}
+
+test "a struck race frees its name, and its boats" {
+  var club = two_races()
+  club.apply(correction("one", true, [race("two", 900_000, 900_005)]))
+  expect club.rating("auk") == 900_005
+  expect club.apply(correction("one", true, [])) fails :unknown_race(_)
+
+  club.apply(race("one", 900_005, 900_105))
+  club.apply(correction("one", true, []))
+  club.apply(correction("two", true, []))
+  club.apply(:remove_boat(name("Auk")))
+}
+
+test "a correction that breaks a rule in any race is refused, and changes nothing" {
+  var club = two_races()
+  one = race("one", 900_000, 910_000)
+  wrong = each(
+    correction("one", false, [race("one", 900_000, 920_001), race("two", 920_001, 920_001)]),
+    correction("one", false, [one, race("two", 910_000, 910_006)]),
+    correction("one", false, [one, race("two", 920_000, 920_005)]),
+    correction("one", false, [one, race("two", 910_000, 910_001, :did_not_finish)]),
+    correction("one", false, [one, race("one", 910_000, 910_000)]),
+    correction("one", false, [one]),
+    correction("one", true, [one]),
+    correction("one", true, [race("two", 900_000, 900_006)]),
+    correction("one", true, []),
+  )
+  expect club.apply(wrong) fails :breaks_the_rules(_)
+  expect club == two_races()
+}
