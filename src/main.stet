@@ -3,6 +3,7 @@
 must only panic explicitly
 
 import command/commands
+import rating/corrections
 import rating/scoring
 import storage/logbook
 
@@ -17,8 +18,23 @@ claim before logbook.append(_, change) {
 }
 
 // It's scored against the club that was just replayed from the log.
-claim before scoring.score(standing, _, _) {
-  last logbook.Replay.finish returned replayed and identical(standing, replayed.standing())
+claim before logbook.append(_, change) {
+  if change is :add_race(_) {
+    last logbook.Replay.finish returned replayed
+      and last scoring.score(standing, _, _) returned _
+      and identical(standing, replayed.standing())
+  }
+}
+
+// The same goes for every correction that's logged.
+claim before logbook.append(_, change) {
+  if change is :correct(correction) {
+    last corrections.work_out returned worked_out and identical(correction, worked_out)
+  }
+}
+
+claim before corrections.work_out(club, _, _) {
+  last logbook.Replay.finish returned replayed and identical(club, replayed)
 }
 
 fn main() -> u8 { commands.run() }

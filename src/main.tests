@@ -195,6 +195,64 @@ test "only the latest race can be undone" with scenarios {
   })
 }
 
+// Week 1 had a cap of 20000, and Week 2 of 5000.
+fn after_two_weeks(scene: fn()) {
+  on_new_machine(() => {
+    for command in ["init --cap 20000 --window 2 --trim 0", "add Auk 900000", "add Tern 1100000"] {
+      _ = output(command)
+    }
+
+    _ = output("race 'Week 1'", "Auk,1:15:00\nTern,0:55:00\n")
+    _ = output("settings --cap 5000")
+    _ = output("race 'Week 2'", "Auk,1:03:00\nTern,0:54:30\n")
+    scene()
+  })
+}
+
+test "the races after a struck one are scored again under their own settings" with scenarios {
+  after_two_weeks(() => {
+    _ = output("settings --cap 7 --window 9 --trim 4")
+    expect output("strike 'WEEK 1'") == """
+      Struck Week 1.
+      Later races scored again: 1
+      Boat      Was  Change      Now
+      Auk    885000  +20000   905000
+      Tern  1116130  -21130  1095000
+
+      """
+    expect output("settings") == "cap 7, window 9, trim 4\n"
+    expect run_command("strike 'Week 1'") == refused(`there's no race called "Week 1"`)
+    expect output("undo 'Week 2'") == "Undid Week 2.\nBoat   Rating\nAuk    900000\nTern  1100000\n"
+  })
+}
+
+test "striking a race frees its name, and a boat that had no other" with scenarios {
+  with_fleet(() => {
+    race_weeks(1)
+    _ = output("race Match", "Auk,1:00:00\nTern,1:00:00")
+    expect output("strike 'Week 1'")
+      == "Struck Week 1.\nLater races scored again: 1\nNo current rating changed.\n"
+    _ = output("remove 'Sea Mew'")
+    expect run_command("remove Auk") == refused(`"Auk" has raced, so it stays in the record`)
+    _ = output("race 'Week 1'", "Auk,DNF")
+    expect output("races").lines()[1..].map(line => line[..5]) == ["Match", "Week "]
+  })
+}
+
+test "only the boats whose current rating changed are listed" with scenarios {
+  with_fleet(() => {
+    race_weeks(3)
+    expect output("strike 'Week 3'") == """
+      Struck Week 3.
+      Later races scored again: 0
+      Boat      Was  Change      Now
+      Auk    915385  -15385   900000
+      Tern  1081818  +18182  1100000
+
+      """
+  })
+}
+
 // Halfway through race night: one race has moved the ratings, and sheet.csv will move them again.
 fn on_race_night(scene: fn()) {
   on_new_machine(() => {

@@ -5,7 +5,8 @@ import cli
 import io
 import system
 import rating/arithmetic { Overflow }
-import rating/club { Boat, Name, Refusal, default_settings }
+import rating/club { Boat, Club, Name, Refusal, default_settings }
+import rating/corrections { Request }
 import rating/scoring { ListedTwice }
 import storage/logbook
 import ./complaints { BadName, BadStart }
@@ -55,6 +56,7 @@ fn perform(command: Command, folder: Path) -> Text {
     :remove(boat) => remove_boat(folder, read_name(boat))
     :race(name, file, chosen) => enter_race(folder, read_name(name), file?.path(), chosen)
     :undo(race) => undo_race(folder, read_name(race))
+    :strike(race) => correct_race(folder, read_name(race), :strike)
     :ratings => reports.ratings(logbook.load(folder))
     :history(boat) => reports.history(logbook.load(folder), read_name(boat))
     :races => reports.races(logbook.load(folder))
@@ -107,6 +109,16 @@ fn enter_race(folder: Path, name: Name, file: Path?, chosen: RaceOptions) -> Tex
 fn undo_race(folder: Path, race: Name) -> Text {
   state = logbook.update(folder, _ => :undo_race(race))
   "Undid {race.text}.\n{reports.ratings(state)}"
+}
+
+fn correct_race(folder: Path, race: Name, request: Request) -> Text {
+  var earlier = Club.new()
+  state = logbook.update(folder, found => {
+    earlier = found
+    :correct(corrections.work_out(found, race, request))
+  })
+
+  reports.correction(earlier, state, race)
 }
 
 fn read_sheet(file: Path?) -> Text {

@@ -60,6 +60,28 @@ internal fn results(state: Club, name: Name) -> Text {
   "{race.name.text}: fleet time {time_or_dash(race.fleet_time)}\n{columns(rows)}"
 }
 
+// Says what became of the race, and how the current ratings differ from those in `earlier`.
+internal fn correction(earlier: Club, state: Club, name: Name) -> Text {
+  claim never panics
+
+  at = earlier.position(name)
+  outcome = "Struck {earlier.races[at].name.text}.\n"
+  later = earlier.races.size - at - 1
+  "{outcome}Later races scored again: {later}\n{changed_ratings(earlier, state)}"
+}
+
+fn changed_ratings(earlier: Club, state: Club) -> Text {
+  var rows: List<List<Text>> = [["Boat", "Was", "Change", "Now"]]
+  for key in state.boats.keys().sorted() {
+    now = state.rating(key) else panic("every boat has a rating")
+    if earlier.rating(key) is some(was) and was != now {
+      rows.push([state.boats[key].name.text, "{was}", signed(now - was), "{now}"])
+    }
+  }
+
+  if rows.size == 1 { "No current rating changed.\n" } else { columns(rows) }
+}
+
 fn rank(entry: Entry) -> (Bool, Int) {
   if corrected_time(entry) is some(time) { (false, time) } else { (true, 0) }
 }
@@ -69,7 +91,6 @@ fn heading(first: Str) -> List<Text> {
 }
 
 fn entry_row(label: Str, entry: Entry) -> List<Text> {
-  change = entry.after - entry.before
   [
     label,
     if entry.finish is :finished(elapsed) { times.format(elapsed) } else { "DNF" },
@@ -77,9 +98,13 @@ fn entry_row(label: Str, entry: Entry) -> List<Text> {
     number_or_dash(entry.ratio),
     number_or_dash(entry.mean),
     "{entry.before}",
-    if change > 0 { "+{change}" } else { "{change}" },
+    signed(entry.after - entry.before),
     "{entry.after}",
   ]
+}
+
+fn signed(change: Int) -> Text {
+  if change > 0 { "+{change}" } else { "{change}" }
 }
 
 fn corrected_time(entry: Entry) -> Microseconds? {
