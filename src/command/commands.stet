@@ -4,7 +4,7 @@ pub module
 import cli
 import io
 import system
-import rating/arithmetic { Overflow }
+import rating/arithmetic { Count, Overflow }
 import rating/club { Boat, Club, Name, Refusal, default_settings }
 import rating/corrections { Request }
 import rating/scoring { ListedTwice }
@@ -56,6 +56,7 @@ fn perform(command: Command, folder: Path) -> Text {
     :remove(boat) => remove_boat(folder, read_name(boat))
     :race(name, file, chosen) => enter_race(folder, read_name(name), file?.path(), chosen)
     :undo(race) => undo_race(folder, read_name(race))
+    :amend(race, file, chosen) => amend_race(folder, read_name(race), file?.path(), chosen)
     :strike(race) => correct_race(folder, read_name(race), :strike)
     :ratings => reports.ratings(logbook.load(folder))
     :history(boat) => reports.history(logbook.load(folder), read_name(boat))
@@ -97,7 +98,7 @@ fn enter_race(folder: Path, name: Name, file: Path?, chosen: RaceOptions) -> Tex
     scored_as == name and last sheet.parse returned lines and scored == lines
   }
 
-  start = if chosen.start is some(typed) { times.parse(typed) else fail BadStart {} } else { 0 }
+  start = read_start(chosen.start)
 
   // The sheet is read before the club is locked, since someone may be typing it.
   lines = sheet.parse(read_sheet(file), start)
@@ -111,6 +112,11 @@ fn undo_race(folder: Path, race: Name) -> Text {
   "Undid {race.text}.\n{reports.ratings(state)}"
 }
 
+fn amend_race(folder: Path, race: Name, file: Path?, chosen: RaceOptions) -> Text {
+  start = read_start(chosen.start)
+  correct_race(folder, race, :amend(sheet.parse_amendments(read_sheet(file), start)))
+}
+
 fn correct_race(folder: Path, race: Name, request: Request) -> Text {
   var earlier = Club.new()
   state = logbook.update(folder, found => {
@@ -118,7 +124,12 @@ fn correct_race(folder: Path, race: Name, request: Request) -> Text {
     :correct(corrections.work_out(found, race, request))
   })
 
-  reports.correction(earlier, state, race)
+  reports.correction(earlier, state, race, request)
+}
+
+fn read_start(given: Text?) -> Count {
+  typed = given else return 0
+  times.parse(typed) else fail BadStart {}
 }
 
 fn read_sheet(file: Path?) -> Text {

@@ -16,6 +16,7 @@ internal type Command =
   | remove(boat: Text)  // remove a boat that has no races
   | race(name: Text, sheet: cli.File?, RaceOptions)  // enter lines of BOAT,H:MM:SS or BOAT,DNF
   | undo(race: Text)  // take back the latest race, which you have to name
+  | amend(race: Text, sheet: cli.File?, RaceOptions)  // change results in any race, or BOAT,OFF
   | strike(race: Text)  // remove any race, and score the later ones again
   | ratings  // list every boat's current rating
   | history(boat: Text)  // show how each race changed a boat's rating

@@ -2,6 +2,7 @@
 import unicode
 import rating/arithmetic { Microseconds }
 import rating/club { Club, Entry, Name }
+import rating/corrections { Request }
 import ./times
 
 internal fn settings(state: Club) -> Text {
@@ -61,11 +62,15 @@ internal fn results(state: Club, name: Name) -> Text {
 }
 
 // Says what became of the race, and how the current ratings differ from those in `earlier`.
-internal fn correction(earlier: Club, state: Club, name: Name) -> Text {
+internal fn correction(earlier: Club, state: Club, name: Name, request: Request) -> Text {
   claim never panics
 
   at = earlier.position(name)
-  outcome = "Struck {earlier.races[at].name.text}.\n"
+  outcome = match request {
+    :amend(_) => results(state, name)
+    :strike => "Struck {earlier.races[at].name.text}.\n"
+  }
+
   later = earlier.races.size - at - 1
   "{outcome}Later races scored again: {later}\n{changed_ratings(earlier, state)}"
 }

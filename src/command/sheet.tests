@@ -47,3 +47,14 @@ test "every line of a sheet is read, in order" (finishes: List<Finish>, start: u
 }
 
 test "any text is read or refused" (text: Text, start: Count) { _ = complaint(text, start) }
+
+test "only an amendment's sheet takes OFF, in either case" {
+  text = "Auk,OFF\nTern, off \nGull,dnf\nSkua,19:00:00"
+  expected: List<Finish?> = [none, none, Finish.did_not_finish, Finish.finished(3600)]
+  expect parse_amendments(text, 18 * 3600).map(amendment => amendment.finish) == expected
+  expect complaint(text) == "line 1: expected a time as H:MM:SS, or DNF"
+}
+
+test "any text is read as an amendment or refused" (text: Text, start: Count) {
+  _ = parse_amendments(text, start) catch _ {}
+}

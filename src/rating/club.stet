@@ -69,6 +69,7 @@ pub type Refusal =
   | race_exists(Name)
   | unknown_race(Name)
   | not_latest_race(asked: Name, latest: Name)
+  | no_boats_left(Name)
   | breaks_the_rules(Name)
 
 // The maps are by the keys of the names.

@@ -3,10 +3,13 @@ pub module
 must only panic explicitly
 
 import ./arithmetic { Overflow }
-import ./club { Club, Correction, Name, Race, Refusal, Standing }
+import ./club { Club, Correction, Finish, Name, Race, Refusal, Standing }
 import ./scoring { Line, ListedTwice }
 
-pub type Request = strike
+// One line of an amendment's sheet. Without a finish, it takes the boat out of the race.
+pub data Amendment { boat: Name, finish: Finish? }
+
+pub type Request = amend(List<Amendment>) | strike
 
 // Returns the correction with its adjustments. It takes effect when it's applied to the club.
 pub fn work_out(club: Club, name: Name, request: Request) -> Correction
@@ -14,6 +17,10 @@ pub fn work_out(club: Club, name: Name, request: Request) -> Correction
   at = club.position(name)
   later = club.races[at + 1..].map(race => sheet_of(club, race))
   match request {
+    :amend(amendments) => {
+      sheet = amended(club, club.races[at], amendments)
+      Correction { race: name, is_struck: false, rescored: score_again(club, at, [sheet] + later) }
+    }
     :strike => Correction { race: name, is_struck: true, rescored: score_again(club, at, later) }
   }
 }
@@ -28,6 +35,38 @@ fn sheet_of(club: Club, race: Race) -> Sheet {
   })
 
   Sheet { race: race.name, lines }
+}
+
+// The boats that stay keep their places on the sheet, and those that join come after them.
+fn amended(club: Club, race: Race, amendments: [Amendment]) -> Sheet {
+  by_boat = index_by_boat(club, amendments)
+  var lines = List<Line>()
+  for line in sheet_of(club, race).lines {
+    finish = if by_boat.get(line.boat.key) is some(listed) { listed.finish } else { line.finish }
+    if finish is some(kept) { lines.push(Line { boat: line.boat, finish: kept }) }
+  }
+
+  for amendment in amendments {
+    if amendment.finish is some(finish) and not race.entries.has(amendment.boat.key) {
+      lines.push(Line { boat: amendment.boat, finish })
+    }
+  }
+
+  if lines.is_empty() { fail Refusal.no_boats_left(race.name) }
+  Sheet { race: race.name, lines }
+}
+
+// Scoring never sees a boat that's taken off, so strangers and repeats are refused here.
+fn index_by_boat(club: Club, amendments: [Amendment]) -> Map<Text, Amendment> {
+  var by_boat = Map<Text, Amendment>()
+  for amendment in amendments {
+    boat = amendment.boat
+    if not club.boats.has(boat.key) { fail Refusal.unknown_boat(boat) }
+    if by_boat.has(boat.key) { fail ListedTwice { boat } }
+    by_boat[boat.key] = amendment
+  }
+
+  by_boat
 }
 
 // Scores the sheets in order, as if they had been entered after the club's first `kept` races.
