@@ -316,7 +316,9 @@ test "an amendment with a mistake is refused whole" with scenarios {
   with_fleet(() => {
     printed = output("race one", "Auk,1:05:00\nTern,0:55:00")
     for mistake in Mistake.all {
-      expect run_command("amend {mistake.race}", input: mistake.sheet) == refused(mistake.message)
+      for command in ["amend {mistake.race}", "amend {mistake.race} --preview"] {
+        expect run_command(command, input: mistake.sheet) == refused(mistake.message)
+      }
     }
 
     expect run_command("amend one --start noon", input: "Auk,DNF").exit_code == 2
@@ -332,9 +334,27 @@ test "a correction is refused if a later race's numbers would grow too large" wi
     // This time fits at Auk's 885000, but not at the 900000 or more that the corrections lead to.
     _ = output("race Passage", "Auk,2880000000:00:00")
     earlier = output("history Auk")
-    expect run_command(each("strike 'Week 1'", "amend 'Week 1'"), input: "Auk,1:05:00")
+    command = "{each("strike", "amend")} 'Week 1' {each("", "--preview")}"
+    expect run_command(command, input: "Auk,1:05:00")
       == refused("a time or a rating is too large to work with")
     expect output("history Auk") == earlier
+  })
+}
+
+fn club_files() -> List<List<u8>?> {
+  ["club.0", "club.1", "club.count"].map(file => read_file_bytes("data/{file}"))
+}
+
+test "a preview prints what the command would, and changes no file" with scenarios {
+  after_two_weeks(() => {
+    write_file("fix.csv", "auk,19:35:00\n")
+    command = each("strike 'Week 1'", "amend 'Week 1' fix.csv --start 18:30:00")
+    earlier = club_files()
+    previewed = output("{command} --preview")
+    expect run_command("strike Cup --preview") == refused(`there's no race called "Cup"`)
+    expect club_files() == earlier
+    expect previewed == "{output(command)}Nothing was saved.\n"
+    expect club_files() != earlier
   })
 }
 

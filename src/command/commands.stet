@@ -10,7 +10,7 @@ import rating/corrections { Request }
 import rating/scoring { ListedTwice }
 import storage/logbook
 import ./complaints { BadName, BadStart }
-import ./options { Command, Options, RaceOptions, SettingOptions }
+import ./options { AmendOptions, Command, Options, RaceOptions, SettingOptions }
 import ./reports
 import ./sheet { BadSheet }
 import ./times
@@ -49,6 +49,9 @@ fn perform(command: Command, folder: Path) -> Text {
     logbook.update returned _ or logbook.create returned _
   }
 
+  // A preview never adds to the log.
+  claim if is_preview(command) { logbook.append never called }
+
   match command {
     :init(chosen) => reports.settings(logbook.create(folder, chosen.over(default_settings)))
     :settings(chosen) => show_or_change_settings(folder, chosen)
@@ -57,7 +60,7 @@ fn perform(command: Command, folder: Path) -> Text {
     :race(name, file, chosen) => enter_race(folder, read_name(name), file?.path(), chosen)
     :undo(race) => undo_race(folder, read_name(race))
     :amend(race, file, chosen) => amend_race(folder, read_name(race), file?.path(), chosen)
-    :strike(race) => correct_race(folder, read_name(race), :strike)
+    :strike(race, chosen) => correct_race(folder, read_name(race), :strike, chosen.preview)
     :ratings => reports.ratings(logbook.load(folder))
     :history(boat) => reports.history(logbook.load(folder), read_name(boat))
     :races => reports.races(logbook.load(folder))
@@ -70,7 +73,15 @@ spec fn is_change(command: Command) -> Bool {
     :settings(chosen) =>
       chosen.cap is not none or chosen.window is not none or chosen.trim is not none
     :ratings | :history(_) | :races | :results(_) => false
-    else => true
+    else => not is_preview(command)
+  }
+}
+
+spec fn is_preview(command: Command) -> Bool {
+  match command {
+    :amend(_, _, chosen) => chosen.preview
+    :strike(_, chosen) => chosen.preview
+    else => false
   }
 }
 
@@ -112,12 +123,20 @@ fn undo_race(folder: Path, race: Name) -> Text {
   "Undid {race.text}.\n{reports.ratings(state)}"
 }
 
-fn amend_race(folder: Path, race: Name, file: Path?, chosen: RaceOptions) -> Text {
+fn amend_race(folder: Path, race: Name, file: Path?, chosen: AmendOptions) -> Text {
   start = read_start(chosen.start)
-  correct_race(folder, race, :amend(sheet.parse_amendments(read_sheet(file), start)))
+  amendments = sheet.parse_amendments(read_sheet(file), start)
+  correct_race(folder, race, :amend(amendments), chosen.preview)
 }
 
-fn correct_race(folder: Path, race: Name, request: Request) -> Text {
+fn correct_race(folder: Path, race: Name, request: Request, only_show: Bool) -> Text {
+  if only_show {
+    found = logbook.load(folder)
+    var corrected = copy found
+    corrected.apply(:correct(corrections.work_out(found, race, request)))
+    return "{reports.correction(found, corrected, race, request)}Nothing was saved.\n"
+  }
+
   var earlier = Club.new()
   state = logbook.update(folder, found => {
     earlier = found

@@ -16,12 +16,13 @@ internal type Command =
   | remove(boat: Text)  // remove a boat that has no races
   | race(name: Text, sheet: cli.File?, RaceOptions)  // enter lines of BOAT,H:MM:SS or BOAT,DNF
   | undo(race: Text)  // take back the latest race, which you have to name
-  | amend(race: Text, sheet: cli.File?, RaceOptions)  // change results in any race, or BOAT,OFF
-  | strike(race: Text)  // remove any race, and score the later ones again
-  | ratings  // list every boat's current rating
-  | history(boat: Text)  // show how each race changed a boat's rating
-  | races  // list the races, oldest first
-  | results(race: Text)  // show a race's results again
+  // correct any race. BOAT,OFF takes a boat out
+  | amend(race: Text, sheet: cli.File?, AmendOptions)
+  | strike(race: Text, StrikeOptions)  // remove any race, and score the later ones again
+  | ratings                            // list every boat's current rating
+  | history(boat: Text)                // show how each race changed a boat's rating
+  | races                              // list the races, oldest first
+  | results(race: Text)                // show a race's results again
 
 internal data SettingOptions {
   cap: Cap?,       // the most that one race may move a rating
@@ -33,9 +34,20 @@ internal data RaceOptions {
   start: Text?,  // when the race started, if the sheet has clock times and not elapsed ones
 }
 
+internal data AmendOptions {
+  start: Text?,   // when the race started, if the lines given have clock times
+  preview: Bool,  // show what would change, and save nothing
+}
+
+internal data StrikeOptions {
+  preview: Bool,  // show what would change, and save nothing
+}
+
 pub Options is cli.Cli { data as "-d --data FOLDER", command as "COMMAND" }
 pub SettingOptions is cli.Cli { cap as "--cap PPM" }
 pub RaceOptions is cli.Cli { start as "--start H:MM:SS" }
+pub AmendOptions is cli.Cli { start as "--start H:MM:SS" }
+pub StrikeOptions is cli.Cli
 
 internal fn SettingOptions.over(self, current: Settings) -> Settings {
   Settings {
