@@ -492,18 +492,21 @@ test "a race whose output is lost is still saved, and the exit code says so" wit
   })
 }
 
-// A plain model, which shares no code with the program. It keeps a whole copy of the fleet for each
-// race, and undoes a race by going back to the copy.
+// A plain model, which shares no code with the program. It keeps only the sheets as they should
+// have been, and works out the ratings from the first race on.
 type ModelBoat { rating: Int, past: List<(Int, Int)> = [] }  // Each ratio, with its rating then.
 type ModelRules { cap: Int = 20_000, trim: Int = 1, window: Int = 5 }
 
 type Outing = absent | retired | near(u8) | far(u16)
+type ModelRace { name: Text, rules: ModelRules, sheet: List<(Int, Outing)> }  // By boat number.
 type Small = Int where 0 <= it <= 2
 
 type Step =
   | race([Outing; 4])
   | series([Outing; 4], [Outing; 4], [Outing; 4])
   | undo
+  | amend(which: u8, changes: [Outing?; 4], is_backward: Bool)  // An absent boat is OFF.
+  | strike(which: u8)
   | rules(cap: u16, trim: Small, spare: Small)
 
 fn seconds_of(outing: Outing) -> Int? {
@@ -553,45 +556,137 @@ fn model_race(
   fleet
 }
 
-// Enters the race in the program and in the model, unless nobody came.
-fn race_both(edit fleets: List<List<ModelBoat>>, outings: [Outing], rules: ModelRules) {
-  var sheet = ""
-  for at, outing in outings {
-    if seconds_of(outing) is some(time) {
-      sheet.add("b{at},{time / 3600}:{(time % 3600 / 60).zero_pad(2)}:{(time % 60).zero_pad(2)}\n")
+const model_ratings = [950_000, 1_000_000, 1_000_000, 1_020_000]
+
+fn ratings_after(races: [ModelRace]) -> List<Int> {
+  var fleet = model_ratings.map(rating => ModelBoat { rating })
+  for race in races {
+    var outings = List.filled(fleet.size, Outing.absent)
+    for (boat, outing) in race.sheet { outings[boat] = outing }
+    fleet = model_race(fleet, outings, race.rules)
+  }
+
+  fleet.map(boat => boat.rating)
+}
+
+fn sheet_text(sheet: [(Int, Outing)]) -> Text {
+  var text = ""
+  for (boat, outing) in sheet {
+    result = if seconds_of(outing) is some(time) {
+      "{time / 3600}:{(time % 3600 / 60).zero_pad(2)}:{(time % 60).zero_pad(2)}"
     } else if outing is :retired {
-      sheet.add("b{at},DNF\n")
+      "DNF"
+    } else {
+      "OFF"
     }
+
+    text.add("b{boat},{result}\n")
+  }
+
+  text
+}
+
+fn start_model_club(folder: Str) {
+  _ = output("--data {folder} init")
+  for at, rating in model_ratings { _ = output("--data {folder} add b{at} {rating}") }
+}
+
+fn set_rules(folder: Str, rules: ModelRules) {
+  _ = output(
+    "--data {folder} settings --cap {rules.cap} --trim {rules.trim} --window {rules.window}"
+  )
+}
+
+// Enters the race in the program and in the model, unless nobody came. It takes the first name
+// that's free, so the names of struck races are used again.
+fn race_both(edit races: List<ModelRace>, outings: [Outing], rules: ModelRules) {
+  var sheet = List<(Int, Outing)>(), number = 0
+  for boat, outing in outings {
+    if outing is not :absent { sheet.push((boat, outing)) }
   }
 
   if sheet.is_empty() { return }
-  _ = output("race r{fleets.size}", sheet)
-  fleets.push(model_race(fleets[fleets.size - 1], outings, rules))
+  while races.any(race => race.name == "r{number}") { number += 1 }
+  _ = output("race r{number}", sheet_text(sheet))
+  races.push(ModelRace { name: "r{number}", rules, sheet })
+}
+
+fn amend_both(edit race: ModelRace, changes: [Outing?], is_backward: Bool) {
+  var lines = List<(Int, Outing)>(), sheet = copy race.sheet
+  for boat, change in changes {
+    if change is some(outing) { lines.push((boat, outing)) }
+  }
+
+  if is_backward { lines.reverse() }
+  for line in lines {
+    if sheet.find_where(had => had.0 == line.0) is some(at) {
+      sheet[at] = line
+    } else {
+      sheet.push(line)
+    }
+  }
+
+  sheet.retain(line => line.1 is not :absent)
+  is_refused = lines.is_empty() or sheet.is_empty()
+  amended = run_command("amend {race.name}", input: sheet_text(lines))
+  expect amended.exit_code == if is_refused { 1 } else { 0 }
+  if not is_refused { race.sheet = sheet }
+}
+
+// Takes the program and the model through the steps, and compares their ratings after each. Returns
+// the races that are left.
+fn follow(steps: [Step]) -> List<ModelRace> {
+  var races = List<ModelRace>(), rules = ModelRules {}
+  start_model_club("data")
+  for step in steps {
+    match step {
+      :race(outings) => race_both(edit races, outings, rules)
+      :series(a, b, c) => for outings in [a, b, c] { race_both(edit races, outings, rules) }
+      :undo => if races.pop() is some(latest) { _ = output("undo {latest.name}") }
+      :amend(which, changes, is_backward) => if races.size > 0 {
+        at = Int(which) % races.size
+        amend_both(edit races[at], changes, is_backward)
+      }
+      :strike(which) => if races.size > 0 {
+        struck = races.remove(Int(which) % races.size)
+        _ = output("strike {struck.name}")
+      }
+      :rules(cap, trim, spare) => {
+        rules = ModelRules { cap, trim, window: 2 * trim + 1 + spare }
+        set_rules("data", rules)
+      }
+    }
+
+    expect output("ratings").words().filter_map(word => word.to_int()) == ratings_after(races)
+  }
+
+  races
 }
 
 test "the printed ratings match a plain model" (steps: List<Step>) with scenarios {
+  on_new_machine(() => { _ = follow(steps) })
+}
+
+// Every run starts with races under three sets of rules, so that a correction has some to cross.
+fn opening() -> List<Step> {
+  a: [Outing; 4] = [:near(0), :near(200), :near(200), :retired]
+  b: [Outing; 4] = [:near(250), :absent, :near(10), :near(90)]
+  [:series(a, b, a), :rules(3000, 0, 1), :race(b), :rules(9000, 1, 1), :race(a)]
+}
+
+test "a corrected record reads just like one whose sheets were right all along" (steps: List<Step>)
+    with scenarios {
   on_new_machine(() => {
-    first = [950_000, 1_000_000, 1_000_000, 1_020_000].map(rating => ModelBoat { rating })
-    var fleets: List<List<ModelBoat>> = [first], rules = ModelRules {}
-    _ = output("init")
-    for at, boat in first { _ = output("add b{at} {boat.rating}") }
+    races = follow(opening() + steps)
+    start_model_club("right")
+    for race in races {
+      set_rules("right", race.rules)
+      expect output("--data right race {race.name}", sheet_text(race.sheet))
+        == output("results {race.name}")
+    }
 
-    for step in steps {
-      match step {
-        :race(outings) => race_both(edit fleets, outings, rules)
-        :series(a, b, c) => for outings in [a, b, c] { race_both(edit fleets, outings, rules) }
-        :undo => if fleets.size > 1 {
-          _ = fleets.pop()
-          _ = output("undo r{fleets.size}")
-        }
-        :rules(cap, trim, spare) => {
-          rules = ModelRules { cap, trim, window: 2 * trim + 1 + spare }
-          _ = output("settings --cap {cap} --trim {trim} --window {rules.window}")
-        }
-      }
-
-      printed = output("ratings").words().filter_map(word => word.to_int())
-      expect printed == fleets[fleets.size - 1].map(boat => boat.rating)
+    for report in ["ratings", "races", "history b0", "history b1", "history b2", "history b3"] {
+      expect output("--data right {report}") == output(report)
     }
   })
 }
