@@ -1,4 +1,5 @@
 // These tests run the real main on a simulated machine.
+import codec
 import server/scenarios {
   CommandResult, check_all_or_nothing, check_concurrent, power_loss, read_file_bytes, remove_file,
   run_command, set_disk_fault, start_command, write_file,
@@ -358,6 +359,35 @@ test "a preview prints what the command would, and changes no file" with scenari
   })
 }
 
+// The log's two files in base 64, as the program wrote them before it had corrections. They hold
+// the club of `after_two_weeks`, with the cap then set to 1.
+const older_log = """
+  CjIxODQyMTM0OTYgMSAKCjEyMjQ0Nzk4NjIgMTUgwfu7IYOvFl1Oz1cCABkgTgoKMzQ1MjI1MjIyMiA0NyDBA+CCeDDfMBqg
+  uw2CeaDY80NhdWtDQXVrCgo5NjIxMjAxMjIgODggwQPggngw3zAa4MgQgnmg2PNEdGVybkRUZXJuCgoyMDEzNTAwMjc4IDEz
+  MCDBRrKD3zA6savtgnmg2PNGd2VlayAxRldlZWsgMRsAwOHkZENhdWuFhC2nZoq3e8eW38FC2xmUERqAbQ0atHcOGqC7DRq0
+  dw5EdGVyboWELadmird7x5bfwULbGeQMGgAXERo7JBAa4MgQGjskEAoKMjgxMDY3MjQ0OSAyNTcgwfu7IYOvFl1Oz1cCABmI
+  EwoKMzIwNzYwOTEyOSAyOTAgwUayg98wOrGr7YJ5oNjzRndlZWsgMkZXZWVrIDIbAFBI0GRDYXVrhYQtp2aKt3vHlt/BQtsZ
+  xA4aCIENGrVpDxqAbQ0aiQcQRHRlcm6FhC2nZoq3e8eW38FC2xnGDBriBxEawTQPGgAXERoQjw4KCjE3NDI3NjA2OTQgNDE3
+  IMH7uyGDrxZdTs9XAgABCgoyNjQ2ODI0NTY5ID00NDgKAAAAAAAAAAAAAAAAAAAAAAAAAAAAAAAAAAAAAAAAAAAAAAAAAAAA
+  AAAAAAAAAAAAAAAAAAAAAAAAAAAAAAAAAA==
+  """
+
+const older_spare = """
+  Ci0tLS0tLS0tLS0tLS0tLS0tLS0tLS0tLS0tLS0tLS0tLS0tLS0tLS0tLS0tLS0tLS0tLS0tLS0tLS0tLS0tCg==
+  """
+
+test "races that were saved before there were corrections have their own settings" with scenarios {
+  on_new_machine(() => {
+    for (file, text) in [("data/club.0", older_log), ("data/club.1", older_spare)] {
+      write_file(file, codec.from_base64(text.replace("\n", "")) else panic("that's base 64"))
+    }
+
+    _ = output("amend 'Week 1'", "Auk,1:05:00")
+    expect output("ratings") == "Boat   Rating\nAuk    920385\nTern  1076818\n"
+    expect output("settings") == "cap 1, window 2, trim 0\n"
+  })
+}
+
 // Halfway through race night: one race has moved the ratings, and sheet.csv will move them again.
 fn on_race_night(scene: fn()) {
   on_new_machine(() => {
@@ -386,6 +416,27 @@ test "through a kill, a power loss or a failing disk, a change is saved whole or
   set_time_limit(120s)
   write = each(Write.all)
   on_race_night(() => check_all_or_nothing(write.arguments, reads: whole_record))
+}
+
+const both_weeks: List<Text> = ["ratings", "races", "history Auk"]
+
+test "through a kill, a power loss or a failing disk, a correction is saved whole or not at all"
+    with scenarios {
+  set_time_limit(120s)
+  command = each("amend 'Week 1' fix.csv", "strike 'Week 1'")
+  after_two_weeks(() => {
+    write_file("fix.csv", "Auk,1:05:00")
+    check_all_or_nothing(command, reads: both_weeks)
+  })
+}
+
+test "a correction beside another command acts as if one ran after the other" with scenarios {
+  set_time_limit(120s)
+  other = each("race 'Week 3' fix.csv", "strike 'Week 1'", "strike 'Week 2' --preview")
+  after_two_weeks(() => {
+    write_file("fix.csv", "Auk,1:05:00\nTern,0:56:00")
+    check_concurrent("amend 'Week 1' fix.csv", other, reads: both_weeks)
+  })
 }
 
 test "a crash while a club is started leaves it started or not" with scenarios {

@@ -48,6 +48,30 @@ for delay in $(seq 0 4 80); do
   "$PROGRAM" ratings | cmp - before
 done
 
+# A correction of the first race is one large record, and a kill leaves all of it or none.
+sheet 1 > right.csv
+sheet 2 > wrong.csv
+"$PROGRAM" amend r1 wrong.csv > out
+grep -qx "Later races scored again: $((races - 1))" out
+"$PROGRAM" history b1 > amended
+"$PROGRAM" amend r1 right.csv > out
+"$PROGRAM" ratings | cmp - before
+"$PROGRAM" history b1 > right
+if cmp -s right amended; then fail "the amendment changed no history"; fi
+cp -R data sound
+for delay in $(seq 0 15 300); do
+  rm -r data
+  cp -R sound data
+  "$PROGRAM" amend r1 wrong.csv > out &
+  sleep "$(printf '0.%03d' "$delay")"
+  kill -9 $! 2> err || true
+  wait $! 2> err || true
+  "$PROGRAM" history b1 > now
+  cmp -s now right || cmp -s now amended || fail "a kill after $delay ms left part of a correction"
+  "$PROGRAM" amend r1 wrong.csv > out
+  "$PROGRAM" history b1 | cmp - amended
+done
+
 # Damage in the middle of the log is reported, and never read as a shorter history.
 for log in data/club.0 data/club.1; do
   if [ "$(wc -c < "$log")" -gt 200000 ]; then
