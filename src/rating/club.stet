@@ -89,6 +89,8 @@ pub type Club {
     every earlier in 0..later { @races[earlier].name.key != @races[later].name.key }
   }
 
+  claim every key, boat in @boats { boat.name.key == key }
+
   // A boat that has raced stays in the club, and its corrected times can be worked out again.
   claim every race in @races {
     every key, entry in race.entries { @boats.has(key) and entry.can_be_corrected() }
@@ -177,6 +179,9 @@ pub fn Club.race(self, name: Name) -> read Race fails Refusal {
 
 // Returns how many races came before this one.
 pub fn Club.position(self, name: Name) -> Size fails Refusal {
+  claim succeeds == has_race(@races, name.key)
+  claim if succeeds { result < @races.size and @races[result].name.key == name.key }
+
   @races.find_last_where(race => race.name.key == name.key) else fail Refusal.unknown_race(name)
 }
 
@@ -237,6 +242,26 @@ pub fn Club.apply(edit self, take change: Change) fails Refusal {
     }
   }
 
+  // A correction takes effect whole: its races replace the one that it names and all after that.
+  claim if old change is :correct(correction) {
+    if succeeds { has_race(old @races, correction.race.key) }
+  }
+
+  claim if old change is :correct(correction) {
+    every at, race in old @races {
+      if race.name.key == correction.race.key {
+        succeeds == (old self).allows_correction(at, correction)
+          and if succeeds { identical(@races, (old @races)[..at] + correction.rescored) }
+      }
+    }
+  }
+
+  // A race keeps the settings that it was entered under, for as long as it's in the record.
+  claim every race in @races {
+    @race_settings.get(race.name.key)
+      == ((old @race_settings).get(race.name.key) else old @settings)
+  }
+
   // A new boat starts at the rating that it's given. Only one that has no races can be removed.
   claim if old change is :add_boat(boat) {
     succeeds == not (old @boats).has(boat.name.key)
@@ -267,6 +292,18 @@ pub fn Club.apply(edit self, take change: Change) fails Refusal {
     :undo_race(name) => @undo_race(name)
     :correct(correction) => @correct(correction)
   }
+}
+
+// Says that a correction of the race at `at` drops no other race, and that each keeps the rules.
+pub spec fn Club.allows_correction(self, at: Int, correction: Correction) -> Bool {
+  first_kept = if correction.is_struck { at + 1 } else { at }
+  rescored = correction.rescored
+  0 <= at < @races.size
+    and rescored.size == @races.size - first_kept
+    and (every place, race in rescored { race.name == @races[first_kept + place].name })
+    and every place in at..at + rescored.size {
+      keeps_the_rules(@races[..at] + rescored, place, @boats, @race_settings)
+    }
 }
 
 pub spec fn has_raced(races: [Race], key: Text) -> Bool {
@@ -331,15 +368,57 @@ fn Club.correct(edit self, take correction: Correction) {
   kept = @races[if is_struck { at + 1 } else { at }..]
   if not have_same_names(rescored, kept) { fail Refusal.breaks_the_rules(race) }
 
+  spec earlier = @races
   replaced = @races.split_off(at)
   @races.append(rescored)
   if not are_allowed(@races, at, @boats, @race_settings) {
     @races.truncate(at)
     @races.append(replaced)
+    prove identical(@races, earlier)
     fail Refusal.breaks_the_rules(race)
   }
 
+  proof names_survive(earlier, @races, at, is_struck)
+  prove every place in 0..at {
+    identical(@races[..place], earlier[..place]) and identical(@races[place], earlier[place])
+  }
+
+  prove every place in 0..@races.size { keeps_the_rules(@races, place, @boats, @race_settings) }
   if is_struck { _ = @race_settings.swap_remove(race.key) }
+}
+
+// A correction leaves each name in the record just once, apart from a struck race's.
+proof fn names_survive(earlier: [Race], races: [Race], at: Int, is_struck: Bool) {
+  require 0 <= at < earlier.size, races.size == earlier.size - if is_struck { 1 } else { 0 }
+  require every place in 0..races.size {
+    races[place].name.key
+      == earlier[if is_struck and place >= at { place + 1 } else { place }].name.key
+  }
+
+  require every later in 0..earlier.size {
+    every first in 0..later { earlier[first].name.key != earlier[later].name.key }
+  }
+
+  claim every later in 0..races.size {
+    every first in 0..later { races[first].name.key != races[later].name.key }
+  }
+
+  claim every race in races {
+    has_race(earlier, race.name.key) and not (is_struck and race.name.key == earlier[at].name.key)
+  }
+
+  claim every key: Text {
+    if has_race(earlier, key) and not (is_struck and key == earlier[at].name.key) {
+      has_race(races, key)
+    }
+  }
+
+  prove every place in 0..earlier.size {
+    if not (is_struck and place == at) {
+      races[if is_struck and place > at { place - 1 } else { place }].name.key
+        == earlier[place].name.key
+    }
+  }
 }
 
 fn have_same_names(races: [Race], others: [Race]) -> Bool {
@@ -353,9 +432,36 @@ fn are_allowed(
   boats: Map<Text, Boat>,
   race_settings: Map<Text, Settings>,
 ) -> Bool {
-  every at in first..races.size {
-    race_settings.get(races[at].name.key) is some(settings)
-      and Standing { settings, boats, races: races[..at] }.allows(races[at])
+  proved require every _, settings in race_settings { settings.window > 2 * settings.trim }
+  claim result == every at in first..races.size { keeps_the_rules(races, at, boats, race_settings) }
+
+  for at in first..races.size {
+    invariant every done in first..at { keeps_the_rules(races, done, boats, race_settings) }
+
+    settings = race_settings.get(races[at].name.key) else return false
+    standing = Standing { settings, boats, races: races[..at] }
+    prove standing.allows(races[at]) == keeps_the_rules(races, at, boats, race_settings)
+    if not standing.allows(races[at]) { return false }
+  }
+
+  true
+}
+
+// Says that the race at `at` starts from the ratings before it, and obeys its own cap.
+pub spec fn keeps_the_rules(
+  races: [Race],
+  at: Int,
+  boats: Map<Text, Boat>,
+  race_settings: Map<Text, Settings>,
+) -> Bool {
+  race = races.get(at) else return false
+  settings = race_settings.get(race.name.key) else return false
+  every key, entry in race.entries {
+    boats.get(key) is some(boat)
+      and entry.before == latest_rating(races[..at], key, boat.first_rating)
+      and (entry.after - entry.before).abs() <= settings.cap
+      and (entry.finish is :finished(_) or entry.after == entry.before)
+      and entry.can_be_corrected()
   }
 }
 

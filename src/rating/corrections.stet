@@ -29,6 +29,11 @@ pub fn work_out(club: Club, name: Name, request: Request) -> Correction
 data Sheet { race: Name, lines: List<Line> }
 
 fn sheet_of(club: Club, race: Race) -> Sheet {
+  claim result.race == race.name and result.lines.size == race.entries.size
+  claim every at, line in result.lines {
+    line.boat.key == race.entries.key_at(at) and line.finish == race.entries.value_at(at).finish
+  }
+
   lines = race.entries.map((key, entry) => {
     boat = club.boats.get(key) else panic("a boat that has raced is never removed")
     Line { boat: boat.name, finish: entry.finish }
@@ -71,8 +76,29 @@ fn index_by_boat(club: Club, amendments: [Amendment]) -> Map<Text, Amendment> {
 
 // Scores the sheets in order, as if they had been entered after the club's first `kept` races.
 fn score_again(club: Club, kept: Size, sheets: [Sheet]) -> List<Race> {
+  proved require kept <= club.races.size
+  claim if succeeds { result.size == sheets.size }
+  claim if succeeds {
+    every at, sheet in sheets {
+      scoring.score(
+        standing_for(club, sheet.race, club.races[..kept] + result[..at]),
+        sheet.race,
+        sheet.lines,
+      ) returns scored and identical(result[at], scored)
+    }
+  }
+
   var races = copy club.races[..kept]
-  for sheet in sheets {
+  for at, sheet in sheets {
+    invariant races.size == kept + at and identical(races[..kept], club.races[..kept])
+    invariant every done in 0..at {
+      scoring.score(
+        standing_for(club, sheets[done].race, races[..kept + done]),
+        sheets[done].race,
+        sheets[done].lines,
+      ) returns scored and identical(races[kept + done], scored)
+    }
+
     race = scoring.score(standing_for(club, sheet.race, races), sheet.race, sheet.lines)
     races.push(race)
   }
