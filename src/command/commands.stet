@@ -124,12 +124,23 @@ fn undo_race(folder: Path, race: Name) -> Text {
 }
 
 fn amend_race(folder: Path, race: Name, file: Path?, chosen: AmendOptions) -> Text {
+  // The named race is amended by every line that was read.
+  claim before corrections.work_out(_, corrected, request) {
+    corrected == race
+      and last sheet.parse_amendments returned lines
+      and request is :amend(given)
+      and given == lines
+  }
+
   start = read_start(chosen.start)
   amendments = sheet.parse_amendments(read_sheet(file), start)
   correct_race(folder, race, :amend(amendments), chosen.preview)
 }
 
 fn correct_race(folder: Path, race: Name, request: Request, only_show: Bool) -> Text {
+  // Even a preview is refused if the correction can't be worked out.
+  claim if succeeds { corrections.work_out returned _ }
+
   if only_show {
     found = logbook.load(folder)
     var corrected = copy found

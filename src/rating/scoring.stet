@@ -27,6 +27,12 @@ pub fn score(standing: Standing, name: Name, sheet: [Line]) -> Race
     }
   }
 
+  // It keeps the sheet's order, which breaks ties.
+  claim if succeeds {
+    result.entries.size == sheet.size
+      and every at, line in sheet { result.entries.key_at(at) == line.boat.key }
+  }
+
   // Every figure is the formula's.
   claim if succeeds {
     result.name == name and result.fleet_time == formula.fleet_time(standing, sheet)
@@ -54,6 +60,8 @@ pub fn score(standing: Standing, name: Name, sheet: [Line]) -> Race
       any earlier in 0..at { sheet[earlier].boat.key == key }
     }
 
+    invariant entries.size == at
+      and every done in 0..at { entries.key_at(done) == sheet[done].boat.key }
     invariant formula.has_no_repeats(sheet[..at])
     invariant every done in sheet[..at] {
       standing.boats.has(done.boat.key) and formula.figures_fit(standing, done, fleet_time)
