@@ -27,6 +27,24 @@ The third race prints:
 A sheet is CSV with no header. Its times are elapsed times, or clock times if you give `--start`.
 `handicap --help` lists the other commands: `settings`, `remove`, `races` and `results`.
 
+## Correcting an earlier race
+    printf 'Auk,1:04:00\nSea Mew,OFF\n' > fix.csv
+    handicap amend "Week 1" fix.csv --preview
+    handicap amend "Week 1" fix.csv
+    handicap strike "Week 2"
+
+`amend RACE [SHEET]` reads a sheet that lists only what changes. A time or DNF replaces the boat's
+result, or adds the boat to the race, and OFF takes it out. `--start` applies only to the lines
+given. `strike RACE` removes the whole race, and frees its name.
+
+The amended race and all the later ones are then scored again, each with the cap, window and trim
+that it was entered under. Both commands say how many later races that was, and list the boats whose
+current rating changed. The cap limits each race, so a correction that reaches through several may
+move a rating further. With `--preview`, they print the same and save nothing.
+
+They work on races that earlier versions saved, but those versions can't open a corrected record.
+
+## Crashes and backups
 After a crash, just repeat the last command. If it had been saved, it won't take effect twice. To
 back up, copy the whole folder while no command is running. Beside the log, club.count says how many
 changes have been saved, so a log that has lost its end is refused as damaged. If you have no
@@ -45,13 +63,19 @@ Ratings, ratios and the cap are integers in parts per million, so 900000 is 0.9.
    the `trim` lowest are dropped, and the rest are averaged.
 4. Its rating is multiplied by that mean, but moves by no more than `cap`.
 
-NOTES.md gives the reasons for these choices.
+NOTES.md gives the reasons for these choices. They have two limits:
+- **Races with two finishers count,** and the median of two is their mean, so one boat's broken mast
+  inflates the other's ratio. A steady boat that meets that twice within its window can gain the
+  full cap for four races, on the default settings.
+- **The fleet's ratings can drift together,** since nothing rescales them. In trials with ten equal
+  boats, the average moved by up to 3% in 100 races, and by +5% to -16% in 300. That's fair among
+  the regulars, but not to a boat that joins at a published rating or returns after a long absence.
 
 ## What's proved, and what's tested
 Proved, for any club, settings and sheet:
-- No race moves a rating by more than the cap. A boat that didn't finish, or isn't on the sheet,
-  keeps its rating. Scoring always meets these rules, and they're also checked as each race is saved
-  or replayed.
+- No race moves a rating by more than the cap that it was entered under, even after corrections. A
+  boat that didn't finish, or isn't on the sheet, keeps its rating. Scoring always meets these
+  rules, and they're also checked as each race or correction is saved or replayed.
 - Scoring gives exactly the figures in "How a rating moves", with the club's own cap, window and
   trim, and the resulting rating is the one that takes effect. It refuses a sheet only for an
   unknown boat, a boat that's listed twice, or a number that doesn't fit in 64 bits.
@@ -60,15 +84,26 @@ Proved, for any club, settings and sheet:
   never lowers a rating, and one below 1 never raises it.
 - The latest race can always be undone, and no other can. Undoing races, one or several in turn,
   gives every boat exactly the rating that it had before them, whatever happened to the settings or
-  to other boats in between. That leaves out a boat that was itself added or removed meanwhile.
-- A boat stays in the club while it has a race in the record, and nothing but a race or an undo
-  moves its rating. The reports of ratings, histories, races and results can't panic.
-- No two races in the record have the same name, and a name is free again once its race is undone.
+  to other boats in between. That leaves out a boat that was itself added or removed meanwhile. If
+  an earlier race was corrected, they get the ratings that the corrected record has at that point.
+- Each race that a correction scores again is exactly what entering its right sheet would give,
+  under its own settings and after the corrected races before it. Earlier races, the boats and
+  today's settings stay as they are, and no race is dropped but the one that's struck.
+- An amended sheet has the results that were listed, no boat that's OFF, and the others' results as
+  they were. Its order is only tested.
+- A correction is one record in the log, and takes effect in the club whole or not at all. A preview
+  never adds to the log.
+- A boat stays in the club while it has a race in the record, and nothing but a race, an undo or a
+  correction moves its rating. The reports of ratings, histories, races, results and corrections
+  can't panic.
+- No two races in the record have the same name, and a name is free again once its race is undone or
+  struck.
 - A change is only logged if the club that was just replayed accepted it. A command that changes the
   club only succeeds if the log took a change, and never exits with 0 or 4 if the club refused it or
   its save failed.
-- A race that's logged is the one that was just scored, against the club that was just replayed, and
-  the `race` command scores all the lines that it read. Only src/storage writes files.
+- A race or a correction that's logged is the one that was just worked out, against the club that
+  was just replayed, and `race` and `amend` use all the lines that they read. Only src/storage
+  writes files.
 - A logged change reads back as it was written. Replaying a record applies just that change to the
   club so far, once, or refuses the record.
 
@@ -84,6 +119,8 @@ Only tested:
 - That nothing that was reported or shown is lost, through runs of several such faults.
 - That a replay is given every saved record, and that each command makes the change that was asked
   for. The printed ratings are compared with a plain model.
+- That a correction is refused just when it should be, and that a preview prints and refuses what
+  the command would. Corrected clubs are compared with ones whose sheets were right all along.
 - Telling that two spellings are one name, reading sheets, and what the reports say.
 
 ## The code
@@ -91,3 +128,8 @@ src/rating has the arithmetic and the club's rules, and can't reach a file. Its 
 "How a rating moves" for the proofs, apart from the code that they check. src/storage keeps the log,
 and src/command reads the command line and words the answers. Each command replays the whole log,
 which takes about 0.1 s for 3,000 races of 50 boats.
+
+A correction logs every race that it scores again. For the first of those 3,000, it takes about
+0.2 s, adds 7 MB to the log, and adds about 0.04 s to each later command. With a window that spans
+the whole record, it takes about half a minute. slow/long_record.sh tries a record of that length,
+and has to be run by hand.
