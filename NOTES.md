@@ -50,7 +50,7 @@ None.
 - A correction scores the amended race and every later one again, each with the cap, window and trim
   that were in force when it was entered. It leaves today's settings alone.
 - An amendment's sheet lists only what changes. A boat whose result is replaced keeps its place in
-  the sheet's order, and one that wasn't in the race joins the end, even if it joined the club later.
+  the sheet's order, and one that wasn't in the race joins the end, even if it's a newer boat.
 - OFF is only for `amend`. It does nothing to a boat that wasn't in the race, but the boat has to be
   in the club, and it counts as listing that boat.
 - An amendment is refused for the same mistakes as a sheet, or if it would leave the race with no

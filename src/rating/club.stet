@@ -140,6 +140,9 @@ pub data Standing { settings: Settings, boats: read Map<Text, Boat>, races: [Rac
 
 // Where the next race would be entered.
 pub fn Club.standing(self) -> Standing {
+  claim result.settings == @settings
+  claim identical(result.boats, @boats) and identical(result.races, @races)
+
   Standing { settings: @settings, boats: @boats, races: @races }
 }
 
