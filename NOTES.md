@@ -1,7 +1,10 @@
 # Notes
 
 ## Open questions
-None.
+- **What should `undo` do if a boat has been rerated since the race?** The ticket for `rerate` doesn't
+  say, and undo can't both put every rating back (rule 4) and leave the committee's number standing.
+  For now it's refused, and points to `strike`, which removes the race and keeps the rerating. To let
+  it go ahead, either rule 4 has to leave out rerated boats, or undo has to discard the rerating.
 
 ## What must always hold
 1. No race moves my rating by more than that race's cap, up or down, even once it has been scored
@@ -10,15 +13,17 @@ None.
 3. A broken mast doesn't swing my rating: exactly the configured number of my highest and lowest
    ratios are dropped before the rest are averaged.
 4. Undoing a race puts every rating back to exactly what the record, as corrected, has before it.
-5. After a crash, every race or correction that I was told is saved, or was shown in a report, is
-   still there, with the same ratings. The one that I was entering is there whole or not at all,
-   and for a correction that includes all its effects on later races.
+5. After a crash, every race, correction or rerating that I was told is saved, or was shown in a
+   report, is still there, with the same ratings. The one that I was entering is there whole or not
+   at all, and for a correction that includes all its effects on later races.
 6. No race counts twice, even if I enter it again after a crash.
 7. If the log has lost a change that club.count counted, I'm told, and nothing is shown or added.
 8. After any corrections, every rating, history and result is exactly what it would be if the right
    sheets had been entered in the first place, each under its own settings, and the struck races
    never had.
 9. A correction that's refused or previewed changes nothing.
+10. Rerating my boat changes no other boat's rating, and no result that's already entered.
+11. No ratio from before my boat was rerated counts in the mean of a race after that.
 
 ## Other rules
 - Earlier ratios are restated at the boat's current rating, as ratio × rating then ÷ rating now.
@@ -26,7 +31,8 @@ None.
 - "The fleet" is the median corrected time of the boats that finished, so that one broken mast
   doesn't move the others' ratios. Races with two finishers count, and their median is their mean.
 - The cap is an amount and not a share: 20000 lets 900000 move to anywhere from 880000 to 920000.
-- A boat's rating stays as it is until it has more ratios than twice the trim.
+- A boat's rating stays as it is until it has more ratios than twice the trim, counting from its
+  latest rerating if it has one.
 - The fleet's ratings are never rescaled, so they can drift together.
 - Saved figures stand until a correction scores them again. A replay takes the logged ratios and
   means as given, and checks only the starting ratings, the cap and the non-finishers.
@@ -44,9 +50,17 @@ None.
 - Names of boats and races ignore case and outer spaces. Inner spaces, punctuation and invisible
   characters count. Each race needs its own name, which is free again once it's undone or struck.
 - `undo` takes only the latest race. An earlier one is corrected by `amend` or `strike`.
-- An undone race leaves the histories and the windows. Undo doesn't take back boats or settings.
+- An undone race leaves the histories and the windows. Undo doesn't take back boats, settings or
+  reratings.
+- `undo` is refused if any boat, in the race or not, has since been rerated and isn't at the rating
+  that the record has for it before the race. For a newer boat, that's its first rating.
 - The window has to be more than twice the trim. New settings only apply to later races.
-- A boat can only be removed while it has no races, which is how to mend a mistyped name or rating.
+- A boat can only be removed while it has no races, which is how to mend a mistyped name. Its
+  reratings go with it.
+- A rerating isn't capped. One to the rating that the boat already has still starts its window
+  afresh, and has its row in the history. None can be taken back: rerate the boat again.
+- A rerating keeps its place among the races, and its number, when they're corrected. Only its Before
+  and Change follow the corrected record. A race that's struck and entered again comes after it.
 - A correction scores the amended race and every later one again, each with the cap, window and trim
   that were in force when it was entered. It leaves today's settings alone.
 - An amendment's sheet lists only what changes. A boat whose result is replaced keeps its place in
