@@ -1,13 +1,14 @@
-// The club's record: its settings, its boats and its races.
+// The club's record: its settings, its boats, its races and its reratings.
 //
-// A boat's current rating isn't stored. It's whatever its latest race left it with, so dropping a
-// race from the end of the list is all that it takes to undo it.
+// A boat's current rating isn't stored. It's whatever its latest race or rerating left it with, so
+// dropping a race from the end of the list puts its boats' ratings back.
 pub module
 must only panic explicitly
 
 import bytes { Bytes }
 import unicode
 import ./arithmetic { Cap, Count, Microseconds, Rating, Ratio, Seconds }
+import ./reratings { Rerating, Reratings }
 
 // A name as it was typed, with the key that makes "Kestrel" and "kestrel" the same name.
 pub data Name { text: Text, key: Text }
@@ -58,6 +59,7 @@ pub type Change =
   | add_race(Race)
   | undo_race(Name)
   | correct(Correction)
+  | rerate(boat: Name, rating: Rating)
 
 pub Change is Bytes { is_saved = true }
 
@@ -78,6 +80,7 @@ pub type Club {
   pub readonly boats: Map<Text, Boat> = Map(),
   pub readonly races: List<Race> = [],
   pub readonly race_settings: Map<Text, Settings> = Map(),  // Those that each was entered under.
+  pub readonly reratings: Reratings = Reratings.new(),
 }
   claim @settings.window > 2 * @settings.trim
   claim every _, settings in @race_settings { settings.window > 2 * settings.trim }
@@ -96,11 +99,11 @@ pub type Club {
     every key, entry in race.entries { @boats.has(key) and entry.can_be_corrected() }
   }
 
-  // Each race started from the ratings that the races before it had left.
+  // Each race started from the ratings that the races and reratings before it had left.
   claim every at, race in @races {
     every key, entry in race.entries {
       @boats.get(key) is some(boat)
-        and entry.before == latest_rating(@races[..at], key, boat.first_rating)
+        and entry.before == rating_at(@races[..at], @reratings, key, boat.first_rating)
     }
   }
 
@@ -113,11 +116,12 @@ pub type Club {
     }
   }
 
-  // Nothing that leaves the earlier races as they are moves a rating by more than the cap.
+  // Nothing but rerating a boat, or changing earlier races, moves its rating by more than the cap.
   claim every method {
     not starts_with(@races, old @races) or every key: Text {
       if (old self).rating(key) is some(before) and @rating(key) is some(after) {
         (after - before).abs() <= old @settings.cap
+          or @reratings.of(key).size > (old @reratings).of(key).size
       }
     }
   }
@@ -135,15 +139,20 @@ pub spec fn starts_with(races: [Race], earlier: [Race]) -> Bool {
 pub fn Club.new() -> Club { Club {} }
 
 // A point in the club's record, which is all that a race entered there depends on.
-pub data Standing { settings: Settings, boats: read Map<Text, Boat>, races: [Race] }
-  where settings.window - settings.trim > settings.trim
+pub data Standing {
+  settings: Settings,
+  boats: read Map<Text, Boat>,
+  races: [Race],
+  reratings: read Reratings,  // Those that came after a later race are ignored.
+} where settings.window - settings.trim > settings.trim
 
 // Where the next race would be entered.
 pub fn Club.standing(self) -> Standing {
   claim result.settings == @settings
   claim identical(result.boats, @boats) and identical(result.races, @races)
+  claim identical(result.reratings, @reratings)
 
-  Standing { settings: @settings, boats: @boats, races: @races }
+  Standing { settings: @settings, boats: @boats, races: @races, reratings: @reratings }
 }
 
 // Returns none if the club has no boat with this key.
@@ -151,7 +160,13 @@ pub fn Club.rating(self, key: Text) -> Rating? { @standing().rating(key) }
 
 pub fn Standing.rating(self, key: Text) -> Rating? {
   boat = try @boats.get(key)
-  rating_after(@races, key, boat.first_rating)
+  start = @reratings.latest(key, @races.size)?.rating else boat.first_rating
+  rating_after(@races_since_rerating(key), key, start)
+}
+
+// The only races that bear on the boat's rating. That's all of them if it was never rerated.
+pub fn Standing.races_since_rerating(self, key: Text) -> [Race] {
+  @races[(@reratings.latest(key, @races.size)?.races_before else 0)..]
 }
 
 fn rating_after(races: [Race], key: Text, first_rating: Rating) -> Rating {
@@ -165,6 +180,12 @@ fn rating_after(races: [Race], key: Text, first_rating: Rating) -> Rating {
   }
 
   first_rating
+}
+
+// A boat's rating after these races, and the reratings that came before the next.
+spec fn rating_at(races: [Race], reratings: Reratings, key: Text, first_rating: Rating) -> Rating {
+  rerating = reratings.latest(key, races.size) else return latest_rating(races, key, first_rating)
+  latest_rating(races[rerating.races_before..], key, rerating.rating)
 }
 
 spec fn latest_rating(races: [Race], key: Text, first_rating: Rating) -> Rating {
@@ -192,8 +213,8 @@ pub fn Club.position(self, name: Name) -> Size fails Refusal {
 pub fn Club.apply(edit self, take change: Change) fails Refusal {
   claim if fails { identical(self, old self) }
 
-  // Only a race, or undoing or correcting one, moves a rating.
-  claim if old change is not :add_race(_) | :undo_race(_) | :correct(_) {
+  // Only a race, undoing or correcting one, or a rerating moves a rating.
+  claim if old change is not :add_race(_) | :undo_race(_) | :correct(_) | :rerate(_, _) {
     identical(@races, old @races) and every key: Text {
       if (old self).rating(key) is some(before) and @rating(key) is some(after) { after == before }
     }
@@ -294,6 +315,7 @@ pub fn Club.apply(edit self, take change: Change) fails Refusal {
     :add_race(race) => @add_race(race)
     :undo_race(name) => @undo_race(name)
     :correct(correction) => @correct(correction)
+    :rerate(boat, rating) => @rerate(boat, rating)
   }
 }
 
@@ -305,7 +327,7 @@ pub spec fn Club.allows_correction(self, at: Int, correction: Correction) -> Boo
     and rescored.size == @races.size - first_kept
     and (every place, race in rescored { race.name == @races[first_kept + place].name })
     and every place in at..at + rescored.size {
-      keeps_the_rules(@races[..at] + rescored, place, @boats, @race_settings)
+      keeps_the_rules(@races[..at] + rescored, place, @boats, @race_settings, @reratings)
     }
 }
 
@@ -335,6 +357,12 @@ fn Club.remove_boat(edit self, name: Name) {
   boat = @boat(name)
   if @races.any(race => race.entries.has(name.key)) { fail Refusal.boat_has_raced(boat.name) }
   _ = @boats.swap_remove(name.key)
+  @reratings.remove_boat(name.key)
+}
+
+fn Club.rerate(edit self, name: Name, rating: Rating) {
+  if not @boats.has(name.key) { fail Refusal.unknown_boat(name) }
+  @reratings.add(name.key, Rerating { races_before: @races.size, rating })
 }
 
 fn Club.add_race(edit self, take race: Race) {
@@ -374,7 +402,7 @@ fn Club.correct(edit self, take correction: Correction) {
   spec earlier = @races
   replaced = @races.split_off(at)
   @races.append(rescored)
-  if not are_allowed(@races, at, @boats, @race_settings) {
+  if not are_allowed(@races, at, @boats, @race_settings, @reratings) {
     @races.truncate(at)
     @races.append(replaced)
     prove identical(@races, earlier)
@@ -386,7 +414,10 @@ fn Club.correct(edit self, take correction: Correction) {
     identical(@races[..place], earlier[..place]) and identical(@races[place], earlier[place])
   }
 
-  prove every place in 0..@races.size { keeps_the_rules(@races, place, @boats, @race_settings) }
+  prove every place in 0..@races.size {
+    keeps_the_rules(@races, place, @boats, @race_settings, @reratings)
+  }
+
   if is_struck { _ = @race_settings.swap_remove(race.key) }
 }
 
@@ -434,16 +465,20 @@ fn are_allowed(
   first: Size,
   boats: Map<Text, Boat>,
   race_settings: Map<Text, Settings>,
+  reratings: Reratings,
 ) -> Bool {
   proved require every _, settings in race_settings { settings.window > 2 * settings.trim }
-  claim result == every at in first..races.size { keeps_the_rules(races, at, boats, race_settings) }
+  claim result
+    == every at in first..races.size { keeps_the_rules(races, at, boats, race_settings, reratings) }
 
   for at in first..races.size {
-    invariant every done in first..at { keeps_the_rules(races, done, boats, race_settings) }
+    invariant every done in first..at {
+      keeps_the_rules(races, done, boats, race_settings, reratings)
+    }
 
     settings = race_settings.get(races[at].name.key) else return false
-    standing = Standing { settings, boats, races: races[..at] }
-    prove standing.allows(races[at]) == keeps_the_rules(races, at, boats, race_settings)
+    standing = Standing { settings, boats, races: races[..at], reratings }
+    prove standing.allows(races[at]) == keeps_the_rules(races, at, boats, race_settings, reratings)
     if not standing.allows(races[at]) { return false }
   }
 
@@ -456,12 +491,13 @@ pub spec fn keeps_the_rules(
   at: Int,
   boats: Map<Text, Boat>,
   race_settings: Map<Text, Settings>,
+  reratings: Reratings,
 ) -> Bool {
   race = races.get(at) else return false
   settings = race_settings.get(race.name.key) else return false
   every key, entry in race.entries {
     boats.get(key) is some(boat)
-      and entry.before == latest_rating(races[..at], key, boat.first_rating)
+      and entry.before == rating_at(races[..at], reratings, key, boat.first_rating)
       and (entry.after - entry.before).abs() <= settings.cap
       and (entry.finish is :finished(_) or entry.after == entry.before)
       and entry.can_be_corrected()
@@ -483,7 +519,7 @@ pub fn undo_restores_every_rating(club: Club, race: Race) -> ProofOnly<Bool> {
 
 // Take a boat through any changes at all. Once the races among them have been undone, the club has
 // its earlier races and the boat its earlier rating, unless an older race was undone or corrected,
-// or the boat was removed on the way.
+// or the boat was removed or rerated on the way.
 pub fn undo_outlasts_other_changes(club: Club, key: Text, changes: [Change]) -> ProofOnly<Bool> {
   proved require club.boats.has(key)
   claim result
@@ -496,8 +532,12 @@ pub fn undo_outlasts_other_changes(club: Club, key: Text, changes: [Change]) -> 
 
     corrects_older = change is :correct(correction)
       and club.races.any(race => race.name.key == correction.race.key)
+    rerates_it = change is :rerate(boat, _) and boat.key == key
     changed.apply(copy change) catch _ { continue }
-    if corrects_older or changed.races.size < club.races.size or not changed.boats.has(key) {
+    if corrects_older
+        or rerates_it
+        or changed.races.size < club.races.size
+        or not changed.boats.has(key) {
       return proof_only(true)
     }
   }

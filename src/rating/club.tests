@@ -154,3 +154,27 @@ test "a correction that breaks a rule in any race is refused, and changes nothin
   expect club.apply(wrong) fails :breaks_the_rules(_)
   expect club == two_races()
 }
+
+test "a rerating moves one boat's rating, however far, and the next race starts from there" {
+  var club = two_races()
+  rating = each(1, 920_005, 5_000_000)
+  club.apply(:rerate(name("AUK"), rating))
+  expect club.rating("auk") == rating and club.rating("tern") == 1_100_000
+  expect club.races == two_races().races
+
+  expect club.apply(race("three", 900_000, 900_000)) fails :breaks_the_rules(_)
+  club.apply(race("three", rating, rating + 100))
+  expect club.rating("auk") == rating + 100
+}
+
+test "only a boat that's in the club can be rerated, and its reratings leave with it" {
+  var club = two_races()
+  expect club.apply(:rerate(name("Skua"), 5)) fails :unknown_boat(_)
+  club.apply(:rerate(name("Tern"), 5))
+  club.apply(:rerate(name("Tern"), 6))
+  expect club.rating("tern") == 6
+
+  club.apply(:remove_boat(name("Tern")))
+  club.apply(:add_boat(Boat { name: name("Tern"), first_rating: 1_100_000 }))
+  expect club == two_races()
+}

@@ -187,7 +187,13 @@ fn score_again(club: Club, kept: Size, sheets: [Sheet]) -> List<Race> {
   claim if succeeds {
     every at, race in result {
       race.name == sheets[at].race
-        and keeps_the_rules(club.races[..kept] + result, kept + at, club.boats, club.race_settings)
+        and keeps_the_rules(
+          club.races[..kept] + result,
+          kept + at,
+          club.boats,
+          club.race_settings,
+          club.reratings,
+        )
     }
   }
 
@@ -206,7 +212,7 @@ fn score_again(club: Club, kept: Size, sheets: [Sheet]) -> List<Race> {
     invariant races.size == kept + at and identical(races[..kept], club.races[..kept])
     invariant every done in kept..kept + at {
       races[done].name == sheets[done - kept].race
-        and keeps_the_rules(races, done, club.boats, club.race_settings)
+        and keeps_the_rules(races, done, club.boats, club.race_settings, club.reratings)
     }
 
     invariant every done in 0..at {
@@ -221,7 +227,7 @@ fn score_again(club: Club, kept: Size, sheets: [Sheet]) -> List<Race> {
     spec before = races
     races.push(race)
     prove every done in 0..=kept + at { identical(races[..done], before[..done]) }
-    prove keeps_the_rules(races, kept + at, club.boats, club.race_settings)
+    prove keeps_the_rules(races, kept + at, club.boats, club.race_settings, club.reratings)
   }
 
   prove identical(club.races[..kept] + races[kept..], races)
@@ -234,5 +240,5 @@ fn standing_for(club: Club, race: Name, earlier: [Race]) -> Standing {
   claim identical(result.boats, club.boats) and identical(result.races, earlier)
 
   settings = club.race_settings.get(race.key) else panic("every race has its settings")
-  Standing { settings, boats: club.boats, races: earlier }
+  Standing { settings, boats: club.boats, races: earlier, reratings: club.reratings }
 }

@@ -39,9 +39,15 @@ pub spec fn past_ratios(races: [Race], key: Text, rating_now: Int) -> [Int] {
   [nearest(recorded * entry.before, rating_now)] + older
 }
 
+// The races that came after every rerating that the boat has had so far.
+pub spec fn races_that_count(standing: Standing, key: Text) -> [Race] {
+  rerating = standing.reratings.latest(key, standing.races.size) else return standing.races
+  standing.races[rerating.races_before..]
+}
+
 // The latest `window` ratios, counting the one from this race.
 pub spec fn window(standing: Standing, key: Text, rating_now: Int, newest: Int) -> [Int] {
-  ratios = [newest] + past_ratios(standing.races, key, rating_now)
+  ratios = [newest] + past_ratios(races_that_count(standing, key), key, rating_now)
   ratios[..min(ratios.size, standing.settings.window)]
 }
 

@@ -130,10 +130,11 @@ fn recent_ratios(standing: Standing, boat: Name, rating: Rating, newest: Ratio) 
   claim if succeeds { result == formula.window(standing, boat.key, rating, newest) }
 
   var ratios: List<Ratio> = [newest]
-  for at, race in reverse standing.races {
+  races = standing.races_since_rerating(boat.key)
+  for at, race in reverse races {
     invariant ratios.size <= standing.settings.window
-    invariant ratios + formula.past_ratios(standing.races[..at], boat.key, rating)
-      == [newest] + formula.past_ratios(standing.races, boat.key, rating)
+    invariant ratios + formula.past_ratios(races[..at], boat.key, rating)
+      == [newest] + formula.past_ratios(races, boat.key, rating)
 
     if ratios.size == standing.settings.window { break }
     if race.entries.get(boat.key) is some(entry) and entry.ratio is some(ratio) {

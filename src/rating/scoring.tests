@@ -113,3 +113,15 @@ test "a long window and a deep trim are used in full" {
   // The 900 has left the window. That leaves 10, 20 and 60 once four are dropped from each end.
   expect sail(edit state, [1000, 1400, 1400]).entries["a"].mean == 1_030_000
 }
+
+test "a rerated boat's window starts afresh, even at the same rating, and the others' go on" {
+  var state = fleet(Settings { cap: 0, window: 9, trim: 1 })
+  for _ in 0..4 { _ = sail(edit state, [1000, 2000, 2000]) }
+  state.apply(:rerate(name("a"), 1_000_000))
+  for time in [1010, 1030] {
+    race = sail(edit state, [1000, time, time])
+    expect race.entries["a"].mean is none and race.entries["b"].mean == 1_000_000
+  }
+
+  expect sail(edit state, [1000, 1020, 1020]).entries["a"].mean == 1_020_000
+}
