@@ -321,14 +321,20 @@ pub fn Club.apply(edit self, take change: Change) fails Refusal {
 
 // Says that a correction of the race at `at` drops no other race, and that each keeps the rules.
 pub spec fn Club.allows_correction(self, at: Int, correction: Correction) -> Bool {
+  if not (0 <= at < @races.size) { return false }
   first_kept = if correction.is_struck { at + 1 } else { at }
   rescored = correction.rescored
-  0 <= at < @races.size
-    and rescored.size == @races.size - first_kept
+  reratings = @corrected_reratings(at, correction.is_struck)
+  rescored.size == @races.size - first_kept
     and (every place, race in rescored { race.name == @races[first_kept + place].name })
     and every place in at..at + rescored.size {
-      keeps_the_rules(@races[..at] + rescored, place, @boats, @race_settings, @reratings)
+      keeps_the_rules(@races[..at] + rescored, place, @boats, @race_settings, reratings)
     }
+}
+
+// The reratings stay between the same races when the one at `at` is amended or struck.
+pub fn Club.corrected_reratings(self, at: Size, is_struck: Bool) -> Reratings {
+  if is_struck { @reratings.without_race(at) } else { @reratings }
 }
 
 pub spec fn has_raced(races: [Race], key: Text) -> Bool {
@@ -399,16 +405,18 @@ fn Club.correct(edit self, take correction: Correction) {
   kept = @races[if is_struck { at + 1 } else { at }..]
   if not have_same_names(rescored, kept) { fail Refusal.breaks_the_rules(race) }
 
+  reratings = @corrected_reratings(at, is_struck)
   spec earlier = @races
   replaced = @races.split_off(at)
   @races.append(rescored)
-  if not are_allowed(@races, at, @boats, @race_settings, @reratings) {
+  if not are_allowed(@races, at, @boats, @race_settings, reratings) {
     @races.truncate(at)
     @races.append(replaced)
     prove identical(@races, earlier)
     fail Refusal.breaks_the_rules(race)
   }
 
+  @reratings = reratings
   proof names_survive(earlier, @races, at, is_struck)
   prove every place in 0..at {
     identical(@races[..place], earlier[..place]) and identical(@races[place], earlier[place])

@@ -178,3 +178,36 @@ test "only a boat that's in the club can be rerated, and its reratings leave wit
   club.apply(:add_boat(Boat { name: name("Tern"), first_rating: 1_100_000 }))
   expect club == two_races()
 }
+
+// Auk was rerated to 950000 between the races, and Tern to 1000000 after them.
+fn rerated_twice() -> Club {
+  var club = two_boats()
+  club.apply(race("one", 900_000, 920_000))
+  club.apply(:rerate(name("Auk"), 950_000))
+  club.apply(race("two", 950_000, 960_000))
+  club.apply(:rerate(name("Tern"), 1_000_000))
+  club
+}
+
+test "a race after a rerating still starts from it when an earlier race is corrected" {
+  var club = rerated_twice()
+  is_struck = each(false, true)
+  one: List<Change> = if is_struck { [] } else { [race("one", 900_000, 880_000)] }
+  for before in [880_000, 900_000] {
+    wrong = correction("one", is_struck, one + [race("two", before, before)])
+    expect club.apply(wrong) fails :breaks_the_rules(_)
+    expect club == rerated_twice()
+  }
+
+  club.apply(correction("one", is_struck, one + [race("two", 950_000, 955_000)]))
+  expect club.rating("auk") == 955_000 and club.rating("tern") == 1_000_000
+}
+
+test "reratings outlast the races on both sides of them" {
+  var club = rerated_twice()
+  club.apply(correction("two", true, []))
+  club.apply(correction("one", true, []))
+  expect club.rating("auk") == 950_000 and club.rating("tern") == 1_000_000
+  club.apply(race("one", 950_000, 940_000))
+  expect club.rating("auk") == 940_000
+}

@@ -4,6 +4,7 @@ must only panic explicitly
 
 import ./arithmetic { Overflow }
 import ./club { Club, Correction, Finish, Name, Race, Refusal, Standing, keeps_the_rules }
+import ./reratings { Reratings }
 import ./scoring { Line, ListedTwice }
 
 // One line of an amendment's sheet. Without a finish, it takes the boat out of the race.
@@ -25,22 +26,25 @@ pub fn work_out(club: Club, name: Name, request: Request) -> Correction
   // it.
   claim if succeeds {
     spec first = club.position(name)
+    spec reratings = club.corrected_reratings(first, request is :strike)
     every place, race in result.rescored {
       sheet = right_sheet(club, first, request, place)
-      standing = standing_for(club, sheet.race, club.races[..first] + result.rescored[..place])
+      earlier = club.races[..first] + result.rescored[..place]
+      standing = standing_for(club, sheet.race, earlier, reratings)
       identical(race, scoring.score(standing, sheet.race, sheet.lines))
     }
   }
 
   at = club.position(name)
   later = club.races[at + 1..].map(race => sheet_of(club, race))
-  match request {
-    :amend(amendments) => {
-      sheet = amended(club, club.races[at], amendments)
-      Correction { race: name, is_struck: false, rescored: score_again(club, at, [sheet] + later) }
-    }
-    :strike => Correction { race: name, is_struck: true, rescored: score_again(club, at, later) }
+  sheets = match request {
+    :amend(amendments) => [amended(club, club.races[at], amendments)] + later
+    :strike => later
   }
+
+  is_struck = request is :strike
+  rescored = score_again(club, at, sheets, club.corrected_reratings(at, is_struck))
+  Correction { race: name, is_struck, rescored }
 }
 
 // The sheet that a correction of the race at `first` leaves `place` races further on.
@@ -181,7 +185,7 @@ fn index_by_boat(club: Club, amendments: [Amendment]) -> Map<Text, Amendment> {
 }
 
 // Scores the sheets in order, as if they had been entered after the club's first `kept` races.
-fn score_again(club: Club, kept: Size, sheets: [Sheet]) -> List<Race> {
+fn score_again(club: Club, kept: Size, sheets: [Sheet], reratings: Reratings) -> List<Race> {
   proved require kept <= club.races.size
   claim if succeeds { result.size == sheets.size }
   claim if succeeds {
@@ -192,7 +196,7 @@ fn score_again(club: Club, kept: Size, sheets: [Sheet]) -> List<Race> {
           kept + at,
           club.boats,
           club.race_settings,
-          club.reratings,
+          reratings,
         )
     }
   }
@@ -200,7 +204,7 @@ fn score_again(club: Club, kept: Size, sheets: [Sheet]) -> List<Race> {
   claim if succeeds {
     every at, sheet in sheets {
       scoring.score(
-        standing_for(club, sheet.race, club.races[..kept] + result[..at]),
+        standing_for(club, sheet.race, club.races[..kept] + result[..at], reratings),
         sheet.race,
         sheet.lines,
       ) returns scored and identical(result[at], scored)
@@ -212,22 +216,22 @@ fn score_again(club: Club, kept: Size, sheets: [Sheet]) -> List<Race> {
     invariant races.size == kept + at and identical(races[..kept], club.races[..kept])
     invariant every done in kept..kept + at {
       races[done].name == sheets[done - kept].race
-        and keeps_the_rules(races, done, club.boats, club.race_settings, club.reratings)
+        and keeps_the_rules(races, done, club.boats, club.race_settings, reratings)
     }
 
     invariant every done in 0..at {
       scoring.score(
-        standing_for(club, sheets[done].race, races[..kept + done]),
+        standing_for(club, sheets[done].race, races[..kept + done], reratings),
         sheets[done].race,
         sheets[done].lines,
       ) returns scored and identical(races[kept + done], scored)
     }
 
-    race = scoring.score(standing_for(club, sheet.race, races), sheet.race, sheet.lines)
+    race = scoring.score(standing_for(club, sheet.race, races, reratings), sheet.race, sheet.lines)
     spec before = races
     races.push(race)
     prove every done in 0..=kept + at { identical(races[..done], before[..done]) }
-    prove keeps_the_rules(races, kept + at, club.boats, club.race_settings, club.reratings)
+    prove keeps_the_rules(races, kept + at, club.boats, club.race_settings, reratings)
   }
 
   prove identical(club.races[..kept] + races[kept..], races)
@@ -235,10 +239,11 @@ fn score_again(club: Club, kept: Size, sheets: [Sheet]) -> List<Race> {
 }
 
 // Where a race of the club's would be entered under its own settings, after `earlier`.
-fn standing_for(club: Club, race: Name, earlier: [Race]) -> Standing {
+fn standing_for(club: Club, race: Name, earlier: [Race], reratings: Reratings) -> Standing {
   claim club.race_settings.get(race.key) == result.settings
   claim identical(result.boats, club.boats) and identical(result.races, earlier)
+  claim identical(result.reratings, reratings)
 
   settings = club.race_settings.get(race.key) else panic("every race has its settings")
-  Standing { settings, boats: club.boats, races: earlier, reratings: club.reratings }
+  Standing { settings, boats: club.boats, races: earlier, reratings }
 }

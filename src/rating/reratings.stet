@@ -27,3 +27,14 @@ pub fn Reratings.add(edit self, key: Text, rerating: Rerating) {
 }
 
 pub fn Reratings.remove_boat(edit self, key: Text) { _ = @by_boat.swap_remove(key) }
+
+// Returns the same reratings for a record that has lost the race at `at`.
+pub fn Reratings.without_race(self, at: Size) -> Reratings {
+  var by_boat = copy @by_boat
+  for _, edit given in by_boat { given = given.map(rerating => rerating.without_race(at)) }
+  Reratings { by_boat }
+}
+
+fn Rerating.without_race(self, at: Size) -> Rerating {
+  if @races_before > at { Rerating { ..self, races_before: @races_before - 1 } } else { self }
+}
