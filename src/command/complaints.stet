@@ -15,6 +15,7 @@ internal fn of_refusal(refusal: Refusal) -> Text {
     :race_exists(race) => "the race {quoted(race)} has already been entered"
     :unknown_race(race) => "there's no race called {quoted(race)}"
     :not_latest_race(asked, latest) => "later races were scored after {quoted(asked)}: undo those first, starting with {quoted(latest)}"
+    :rerated_since(race, boat) => "{quoted(boat)} was rerated after {quoted(race)}: use strike, which removes the race and keeps the rerating"
     :no_boats_left(race) =>
       "that would leave {quoted(race)} with no boats: use strike to remove the race"
     :breaks_the_rules(race) => "the adjustments in {quoted(race)} break the club's rules"

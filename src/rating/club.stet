@@ -71,6 +71,7 @@ pub type Refusal =
   | race_exists(Name)
   | unknown_race(Name)
   | not_latest_race(asked: Name, latest: Name)
+  | rerated_since(race: Name, boat: Name)
   | no_boats_left(Name)
   | breaks_the_rules(Name)
 
@@ -248,9 +249,11 @@ pub fn Club.apply(edit self, take change: Change) fails Refusal {
       and every key, entry in race.entries { @rating(key) == entry.after }
   }
 
-  // The latest race can be undone, and no other.
+  // The latest race can be undone, unless a rerating stands in the way, and no other can.
   claim if old change is :undo_race(name) {
-    succeeds == ((old @races).last()?.name.key == name.key)
+    succeeds
+      == ((old @races).last()?.name.key == name.key
+        and every key, _ in old @boats { not (old self).rerating_blocks_undo(key) })
   }
 
   claim if succeeds and old change is :undo_race(_) {
@@ -394,8 +397,21 @@ fn Club.undo_race(edit self, name: Name) {
   asked = @race(name)
   latest = @races[@races.size - 1]
   if latest.name.key != name.key { fail Refusal.not_latest_race(asked.name, latest.name) }
+  for key, boat in @boats {
+    if @rerating_blocks_undo(key) { fail Refusal.rerated_since(latest.name, boat.name) }
+  }
+
+  @reratings = @reratings.without_race(@races.size - 1)
   @races.truncate(@races.size - 1)
   _ = @race_settings.swap_remove(name.key)
+}
+
+// Undo has to put every rating back, and it can't take a rerating away.
+pub fn Club.rerating_blocks_undo(self, key: Text) -> Bool {
+  rerating = @reratings.latest(key, @races.size) else return false
+  @races.size > 0
+    and rerating.races_before == @races.size
+    and Standing { ..@standing(), races: @races[..@races.size - 1] }.rating(key) != rerating.rating
 }
 
 // It works in place, so that replaying a correction doesn't cost a copy of the races before it.

@@ -211,3 +211,21 @@ test "reratings outlast the races on both sides of them" {
   club.apply(race("one", 950_000, 940_000))
   expect club.rating("auk") == 940_000
 }
+
+test "undo is refused if a rerating would keep any boat from its earlier rating" {
+  var club = two_races()
+  boat = name(each("Auk", "Tern"))
+  club.apply(:rerate(boat, each(920_005, 950_000)))
+  earlier = copy club
+  expect club.apply(:undo_race(name("two"))) fails Refusal.rerated_since(name("two"), boat)
+  expect club == earlier
+}
+
+test "undo keeps a rerating that came before the race, or that gave the earlier rating back" {
+  var club = rerated_twice()
+  club.apply(:rerate(name("Tern"), 1_100_000))
+  club.apply(:undo_race(name("two")))
+  expect club.rating("auk") == 950_000 and club.rating("tern") == 1_100_000
+  expect club.reratings.of("tern").map(rerating => rerating.races_before) == [1, 1]
+  expect club.apply(:undo_race(name("one"))) fails Refusal.rerated_since(name("one"), name("Auk"))
+}
