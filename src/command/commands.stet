@@ -4,7 +4,7 @@ pub module
 import cli
 import io
 import system
-import rating/arithmetic { Count, Overflow }
+import rating/arithmetic { Count, Overflow, Rating }
 import rating/club { Boat, Club, Name, Refusal, default_settings }
 import rating/corrections { Request }
 import rating/scoring { ListedTwice }
@@ -57,6 +57,7 @@ fn perform(command: Command, folder: Path) -> Text {
     :settings(chosen) => show_or_change_settings(folder, chosen)
     :add(boat, rating) => add_boat(folder, Boat { name: read_name(boat), first_rating: rating })
     :remove(boat) => remove_boat(folder, read_name(boat))
+    :rerate(boat, rating) => rerate_boat(folder, read_name(boat), rating)
     :race(name, file, chosen) => enter_race(folder, read_name(name), file?.path(), chosen)
     :undo(race) => undo_race(folder, read_name(race))
     :amend(race, file, chosen) => amend_race(folder, read_name(race), file?.path(), chosen)
@@ -101,6 +102,16 @@ fn add_boat(folder: Path, boat: Boat) -> Text {
 fn remove_boat(folder: Path, boat: Name) -> Text {
   _ = logbook.update(folder, _ => :remove_boat(boat))
   "Removed {boat.text}.\n"
+}
+
+fn rerate_boat(folder: Path, boat: Name, rating: Rating) -> Text {
+  var report = ""
+  _ = logbook.update(folder, found => {
+    report = reports.rerating(found, boat, rating)
+    :rerate(boat, rating)
+  })
+
+  report
 }
 
 fn enter_race(folder: Path, name: Name, file: Path?, chosen: RaceOptions) -> Text {

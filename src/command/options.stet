@@ -14,13 +14,14 @@ internal type Command =
   | settings(SettingOptions)  // show the settings, or change them for later races
   | add(boat: Text, rating: Rating)  // add a boat. 1000000 leaves its times as they are
   | remove(boat: Text)  // remove a boat that has no races
+  | rerate(boat: Text, rating: Rating)  // set a boat's rating by hand, and start its window afresh
   | race(name: Text, sheet: cli.File?, RaceOptions)  // enter lines of BOAT,H:MM:SS or BOAT,DNF
   | undo(race: Text)  // take back the latest race, which you have to name
   // correct any race. BOAT,OFF takes a boat out
   | amend(race: Text, sheet: cli.File?, AmendOptions)
   | strike(race: Text, StrikeOptions)  // remove any race, and score the later ones again
   | ratings                            // list every boat's current rating
-  | history(boat: Text)                // show how each race changed a boat's rating
+  | history(boat: Text)                // show how each race or rerating changed a boat's rating
   | races                              // list the races, oldest first
   | results(race: Text)                // show a race's results again
 

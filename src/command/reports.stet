@@ -1,6 +1,6 @@
 // What the commands print.
 import unicode
-import rating/arithmetic { Microseconds }
+import rating/arithmetic { Microseconds, Rating }
 import rating/club { Club, Entry, Name }
 import rating/corrections { Request }
 import ./times
@@ -27,11 +27,30 @@ internal fn history(state: Club, name: Name) -> Text {
 
   boat = state.boat(name)
   var rows: List<List<Text>> = [heading("Race")]
-  for race in state.races {
-    if race.entries.get(name.key) is some(entry) { rows.push(entry_row(race.name.text, entry)) }
+  var rating = boat.first_rating, waiting = state.reratings.of(name.key)
+  for at in 0..=state.races.size {
+    while waiting.first() is some(next) and next.races_before == at {
+      rows.push(rerating_row(rating, next.rating))
+      rating = next.rating
+      waiting = waiting[1..]
+    }
+
+    if state.races.get(at) is some(race) and race.entries.get(name.key) is some(entry) {
+      rows.push(entry_row(race.name.text, entry))
+      rating = entry.after
+    }
   }
 
   "{boat.name.text}: first rated {boat.first_rating}\n{columns(rows)}"
+}
+
+// Says what a rerating does to the club as it was.
+internal fn rerating(earlier: Club, name: Name, rating: Rating) -> Text {
+  claim never panics
+
+  boat = earlier.boat(name)
+  was = earlier.rating(name.key) else panic("every boat has a rating")
+  "Rerated {boat.name.text} from {was} to {rating}.\n"
 }
 
 internal fn races(state: Club) -> Text {
@@ -106,6 +125,10 @@ fn entry_row(label: Str, entry: Entry) -> List<Text> {
     signed(entry.after - entry.before),
     "{entry.after}",
   ]
+}
+
+fn rerating_row(before: Rating, after: Rating) -> List<Text> {
+  ["(rerated)", "-", "-", "-", "-", "{before}", signed(after - before), "{after}"]
 }
 
 fn signed(change: Int) -> Text {
