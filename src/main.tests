@@ -559,6 +559,18 @@ test "a correction beside another command acts as if one ran after the other" wi
   })
 }
 
+test "through a kill, a power loss or a failing disk, a rerating is saved whole or not at all"
+    with scenarios {
+  set_time_limit(120s)
+  on_race_night(() => check_all_or_nothing("rerate Auk 950000", reads: whole_record))
+}
+
+test "a rerating beside another command acts as if one ran after the other" with scenarios {
+  set_time_limit(120s)
+  other = each("race second sheet.csv", "undo first", "strike first", "rerate Auk 800000")
+  on_race_night(() => check_concurrent("rerate Auk 950000", other, reads: whole_record))
+}
+
 test "a crash while a club is started leaves it started or not" with scenarios {
   on_new_machine(() => check_all_or_nothing("init --cap 100", reads: ["settings"]))
 }
@@ -663,14 +675,16 @@ test "a race whose output is lost is still saved, and the exit code says so" wit
   })
 }
 
-// A plain model, which shares no code with the program. It keeps only the sheets as they should
-// have been, and works out the ratings from the first race on.
+// A plain model, which shares no code with the program. It keeps only the reratings, and the sheets
+// as they should have been, and works out the ratings from the first race on.
 type ModelBoat { rating: Int, past: List<(Int, Int)> = [] }  // Each ratio, with its rating then.
 type ModelRules { cap: Int = 20_000, trim: Int = 1, window: Int = 5 }
 
 type Outing = absent | retired | near(u8) | far(u16)
 type ModelRace { name: Text, rules: ModelRules, sheet: List<(Int, Outing)> }  // By boat number.
+type Event = raced(ModelRace) | rerated(boat: Int, rating: Int)
 type Small = Int where 0 <= it <= 2
+type Guess = Int where 1 <= it <= 2_000_000  // Any larger, and the model's own sums could overflow.
 
 type Step =
   | race([Outing; 4])
@@ -678,6 +692,7 @@ type Step =
   | undo
   | amend(which: u8, changes: [Outing?; 4], is_backward: Bool)  // An absent boat is OFF.
   | strike(which: u8)
+  | rerate(which: u8, rating: Guess?)  // With none, it's the rating that the boat has.
   | rules(cap: u16, trim: Small, spare: Small)
 
 fn seconds_of(outing: Outing) -> Int? {
@@ -729,15 +744,30 @@ fn model_race(
 
 const model_ratings = [950_000, 1_000_000, 1_000_000, 1_020_000]
 
-fn ratings_after(races: [ModelRace]) -> List<Int> {
+fn ratings_after(events: [Event]) -> List<Int> {
   var fleet = model_ratings.map(rating => ModelBoat { rating })
-  for race in races {
-    var outings = List.filled(fleet.size, Outing.absent)
-    for (boat, outing) in race.sheet { outings[boat] = outing }
-    fleet = model_race(fleet, outings, race.rules)
+  for event in events {
+    match event {
+      :raced(race) => {
+        var outings = List.filled(fleet.size, Outing.absent)
+        for (boat, outing) in race.sheet { outings[boat] = outing }
+        fleet = model_race(fleet, outings, race.rules)
+      }
+      :rerated(boat, rating) => fleet[boat] = ModelBoat { rating }
+    }
   }
 
   fleet.map(boat => boat.rating)
+}
+
+// Returns one of the races, with its place among the events, or none if there aren't any.
+fn pick_race(events: [Event], which: Int) -> (Int, ModelRace)? {
+  var races = List<(Int, ModelRace)>()
+  for at, event in events {
+    if event is :raced(race) { races.push((at, race)) }
+  }
+
+  if races.is_empty() { none } else { races[which.floor_mod(races.size)] }
 }
 
 fn sheet_text(sheet: [(Int, Outing)]) -> Text {
@@ -770,16 +800,33 @@ fn set_rules(folder: Str, rules: ModelRules) {
 
 // Enters the race in the program and in the model, unless nobody came. It takes the first name
 // that's free, so the names of struck races are used again.
-fn race_both(edit races: List<ModelRace>, outings: [Outing], rules: ModelRules) {
+fn race_both(edit events: List<Event>, outings: [Outing], rules: ModelRules) {
   var sheet = List<(Int, Outing)>(), number = 0
   for boat, outing in outings {
     if outing is not :absent { sheet.push((boat, outing)) }
   }
 
   if sheet.is_empty() { return }
-  while races.any(race => race.name == "r{number}") { number += 1 }
+  while events.any(event => event is :raced(race) and race.name == "r{number}") { number += 1 }
   _ = output("race r{number}", sheet_text(sheet))
-  races.push(ModelRace { name: "r{number}", rules, sheet })
+  events.push(:raced(ModelRace { name: "r{number}", rules, sheet }))
+}
+
+// An undo has to put every rating back, or else be refused.
+fn undo_both(edit events: List<Event>) {
+  (at, latest) = pick_race(events, -1) else return
+  var left = copy events
+  _ = left.remove(at)
+  is_refused = ratings_after(left) != ratings_after(events[..at])
+  expect run_command("undo {latest.name}").exit_code == if is_refused { 1 } else { 0 }
+  if not is_refused { events = left }
+}
+
+fn rerate_both(edit events: List<Event>, boat: Int, given: Int?) {
+  was = ratings_after(events)[boat]
+  rating = given else was
+  expect output("rerate b{boat} {rating}") == "Rerated b{boat} from {was} to {rating}.\n"
+  events.push(:rerated(boat, rating))
 }
 
 fn amend_both(edit race: ModelRace, changes: [Outing?], is_backward: Bool) {
@@ -805,33 +852,35 @@ fn amend_both(edit race: ModelRace, changes: [Outing?], is_backward: Bool) {
 }
 
 // Takes the program and the model through the steps, and compares their ratings after each. Returns
-// the races that are left.
-fn follow(steps: [Step]) -> List<ModelRace> {
-  var races = List<ModelRace>(), rules = ModelRules {}
+// the races and reratings that are left.
+fn follow(steps: [Step]) -> List<Event> {
+  var events = List<Event>(), rules = ModelRules {}
   start_model_club("data")
   for step in steps {
     match step {
-      :race(outings) => race_both(edit races, outings, rules)
-      :series(a, b, c) => for outings in [a, b, c] { race_both(edit races, outings, rules) }
-      :undo => if races.pop() is some(latest) { _ = output("undo {latest.name}") }
-      :amend(which, changes, is_backward) => if races.size > 0 {
-        at = Int(which) % races.size
-        amend_both(edit races[at], changes, is_backward)
+      :race(outings) => race_both(edit events, outings, rules)
+      :series(a, b, c) => for outings in [a, b, c] { race_both(edit events, outings, rules) }
+      :undo => undo_both(edit events)
+      :amend(which, changes, is_backward) => if pick_race(events, which) is some((at, race)) {
+        var amended = copy race
+        amend_both(edit amended, changes, is_backward)
+        events[at] = :raced(amended)
       }
-      :strike(which) => if races.size > 0 {
-        struck = races.remove(Int(which) % races.size)
+      :strike(which) => if pick_race(events, which) is some((at, struck)) {
+        _ = events.remove(at)
         _ = output("strike {struck.name}")
       }
+      :rerate(which, rating) => rerate_both(edit events, Int(which) % model_ratings.size, rating)
       :rules(cap, trim, spare) => {
         rules = ModelRules { cap, trim, window: 2 * trim + 1 + spare }
         set_rules("data", rules)
       }
     }
 
-    expect output("ratings").words().filter_map(word => word.to_int()) == ratings_after(races)
+    expect output("ratings").words().filter_map(word => word.to_int()) == ratings_after(events)
   }
 
-  races
+  events
 }
 
 test "the printed ratings match a plain model" (steps: List<Step>) with scenarios {
@@ -848,12 +897,17 @@ fn opening() -> List<Step> {
 test "a corrected record reads just like one whose sheets were right all along" (steps: List<Step>)
     with scenarios {
   on_new_machine(() => {
-    races = follow(opening() + steps)
+    events = follow(opening() + steps)
     start_model_club("right")
-    for race in races {
-      set_rules("right", race.rules)
-      expect output("--data right race {race.name}", sheet_text(race.sheet))
-        == output("results {race.name}")
+    for event in events {
+      match event {
+        :raced(race) => {
+          set_rules("right", race.rules)
+          expect output("--data right race {race.name}", sheet_text(race.sheet))
+            == output("results {race.name}")
+        }
+        :rerated(boat, rating) => _ = output("--data right rerate b{boat} {rating}")
+      }
     }
 
     for report in ["ratings", "races", "history b0", "history b1", "history b2", "history b3"] {
