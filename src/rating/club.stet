@@ -8,7 +8,7 @@ must only panic explicitly
 import bytes { Bytes }
 import unicode
 import ./arithmetic { Cap, Count, Microseconds, Rating, Ratio, Seconds }
-import ./reratings { Rerating, Reratings }
+import ./reratings { Rerating, Reratings, is_closed_up, is_in_order, last_given }
 
 // A name as it was typed, with the key that makes "Kestrel" and "kestrel" the same name.
 pub data Name { text: Text, key: Text }
@@ -100,6 +100,15 @@ pub type Club {
     every key, entry in race.entries { @boats.has(key) and entry.can_be_corrected() }
   }
 
+  // Reratings are of the club's own boats, and are in order among the races.
+  claim every key: Text {
+    every rerating in @reratings.of(key) {
+      @boats.has(key) and rerating.races_before <= @races.size
+    }
+  }
+
+  claim every key: Text { is_in_order(@reratings.of(key)) }
+
   // Each race started from the ratings that the races and reratings before it had left.
   claim every at, race in @races {
     every key, entry in race.entries {
@@ -160,6 +169,8 @@ pub fn Club.standing(self) -> Standing {
 pub fn Club.rating(self, key: Text) -> Rating? { @standing().rating(key) }
 
 pub fn Standing.rating(self, key: Text) -> Rating? {
+  claim result == @boats.get(key).map(boat => rating_at(@races, @reratings, key, boat.first_rating))
+
   boat = try @boats.get(key)
   start = @reratings.latest(key, @races.size)?.rating else boat.first_rating
   rating_after(@races_since_rerating(key), key, start)
@@ -185,7 +196,8 @@ fn rating_after(races: [Race], key: Text, first_rating: Rating) -> Rating {
 
 // A boat's rating after these races, and the reratings that came before the next.
 spec fn rating_at(races: [Race], reratings: Reratings, key: Text, first_rating: Rating) -> Rating {
-  rerating = reratings.latest(key, races.size) else return latest_rating(races, key, first_rating)
+  rerating =
+    last_given(reratings.of(key), races.size) else return latest_rating(races, key, first_rating)
   latest_rating(races[rerating.races_before..], key, rerating.rating)
 }
 
@@ -269,6 +281,13 @@ pub fn Club.apply(edit self, take change: Change) fails Refusal {
     }
   }
 
+  // Every boat, rerated or not, is then at the rating that the record had for it before the race.
+  claim if succeeds and old change is :undo_race(_) {
+    every key, boat in @boats {
+      @rating(key) == rating_at(@races, old @reratings, key, boat.first_rating)
+    }
+  }
+
   // A correction takes effect whole: its races replace the one that it names and all after that.
   claim if old change is :correct(correction) {
     if succeeds { has_race(old @races, correction.race.key) }
@@ -298,6 +317,42 @@ pub fn Club.apply(edit self, take change: Change) fails Refusal {
   claim if old change is :remove_boat(name) {
     succeeds == ((old @boats).has(name.key) and not has_raced(old @races, name.key))
       and if succeeds { not @boats.has(name.key) }
+  }
+
+  // Any boat in the club can be rerated, after the races so far, and then has just that rating.
+  claim if old change is :rerate(boat, rating) {
+    succeeds == (old @boats).has(boat.key)
+      and if succeeds {
+        @rating(boat.key) == rating
+          and @reratings.of(boat.key)
+            == (old @reratings).of(boat.key) + [Rerating { races_before: @races.size, rating }]
+      }
+  }
+
+  // Rerating a boat changes no result, and no other boat's rating.
+  claim if old change is :rerate(boat, _) {
+    identical(@races, old @races) and every key: Text {
+      if key != boat.key {
+        @rating(key) == (old self).rating(key) and @reratings.of(key) == (old @reratings).of(key)
+      }
+    }
+  }
+
+  // Reratings keep their numbers and their places, whatever becomes of the races.
+  claim if succeeds and lost_race(old change) is some(name) {
+    every at, race in old @races {
+      if race.name.key == name.key {
+        every key: Text {
+          is_closed_up(@reratings.of(key), (old @reratings).of(key), at)
+        }
+      }
+    }
+  }
+
+  claim if old change is not :rerate(_, _) and lost_race(old change) is none {
+    every key: Text {
+      not @boats.has(key) or @reratings.of(key) == (old @reratings).of(key)
+    }
   }
 
   // No other change touches a boat.
@@ -337,11 +392,26 @@ pub spec fn Club.allows_correction(self, at: Int, correction: Correction) -> Boo
 
 // The reratings stay between the same races when the one at `at` is amended or struck.
 pub fn Club.corrected_reratings(self, at: Size, is_struck: Bool) -> Reratings {
+  claim every key: Text {
+    every races in 0..at {
+      last_given(result.of(key), races) == last_given(@reratings.of(key), races)
+    }
+  }
+
   if is_struck { @reratings.without_race(at) } else { @reratings }
 }
 
 pub spec fn has_raced(races: [Race], key: Text) -> Bool {
   any race in races { race.entries.has(key) }
+}
+
+// The race that a change takes out of the record.
+pub spec fn lost_race(change: Change) -> Name? {
+  match change {
+    :undo_race(name) => name
+    :correct(correction) if correction.is_struck => correction.race
+    else => none
+  }
 }
 
 pub spec fn concerns_boat(change: Change, key: Text) -> Bool {
@@ -553,6 +623,7 @@ pub fn undo_outlasts_other_changes(club: Club, key: Text, changes: [Change]) -> 
     invariant changed.races.size >= club.races.size
       and identical(changed.races[..club.races.size], club.races)
       and changed.boats.get(key) == club.boats.get(key)
+      and changed.reratings.of(key) == club.reratings.of(key)
 
     corrects_older = change is :correct(correction)
       and club.races.any(race => race.name.key == correction.race.key)

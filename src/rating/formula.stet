@@ -4,6 +4,7 @@ pub module
 
 import ./arithmetic { capped, fits, median, nearest, trimmed }
 import ./club { Entry, Race, Standing }
+import ./reratings { last_given }
 import ./scoring { Line }
 
 const million = 1_000_000
@@ -41,7 +42,7 @@ pub spec fn past_ratios(races: [Race], key: Text, rating_now: Int) -> [Int] {
 
 // The races that came after every rerating that the boat has had so far.
 pub spec fn races_that_count(standing: Standing, key: Text) -> [Race] {
-  rerating = standing.reratings.latest(key, standing.races.size) else return standing.races
+  rerating = last_given(standing.reratings.of(key), standing.races.size) else return standing.races
   standing.races[rerating.races_before..]
 }
 
