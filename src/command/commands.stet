@@ -105,6 +105,9 @@ fn remove_boat(folder: Path, boat: Name) -> Text {
 }
 
 fn rerate_boat(folder: Path, boat: Name, rating: Rating) -> Text {
+  // What's logged is the rerating that was asked for.
+  claim before logbook.append(_, change) { change == :rerate(boat, rating) }
+
   var report = ""
   _ = logbook.update(folder, found => {
     report = reports.rerating(found, boat, rating)

@@ -393,6 +393,14 @@ pub spec fn Club.allows_correction(self, at: Int, correction: Correction) -> Boo
 // The reratings stay between the same races when the one at `at` is amended or struck.
 pub fn Club.corrected_reratings(self, at: Size, is_struck: Bool) -> Reratings {
   claim every key: Text {
+    if is_struck {
+      is_closed_up(result.of(key), @reratings.of(key), at)
+    } else {
+      result.of(key) == @reratings.of(key)
+    }
+  }
+
+  claim every key: Text {
     every races in 0..at {
       last_given(result.of(key), races) == last_given(@reratings.of(key), races)
     }

@@ -44,6 +44,15 @@ pub spec fn last_given(given: [Rerating], races: Int) -> Rerating? {
   if last.races_before <= races { last } else { last_given(given[..given.size - 1], races) }
 }
 
+pub proof fn none_is_passed_over(given: [Rerating], races: Int, rerating: Rerating) {
+  require is_in_order(given), given.has(rerating), rerating.races_before <= races
+  claim last_given(given, races) is some(found) and found.races_before >= rerating.races_before
+
+  if given[given.size - 1].races_before > races {
+    none_is_passed_over(given[..given.size - 1], races, rerating)
+  }
+}
+
 pub fn Reratings.add(edit self, key: Text, rerating: Rerating) {
   claim @of(key) == (old self).of(key) + [rerating]
   claim every other: Text { other == key or @of(other) == (old self).of(other) }

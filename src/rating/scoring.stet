@@ -5,6 +5,7 @@ must only panic explicitly
 import ./arithmetic { Microseconds, Overflow, Rating, Ratio, fits }
 import ./club { Entry, Finish, Name, Race, Refusal, Standing }
 import ./formula
+import ./reratings { Rerating, is_in_order, none_is_passed_over }
 
 // One line of the results sheet.
 pub data Line { boat: Name, finish: Finish }
@@ -143,4 +144,29 @@ fn recent_ratios(standing: Standing, boat: Name, rating: Rating, newest: Ratio) 
   }
 
   ratios
+}
+
+// Put any other races in place of those before a boat's rerating. Against the same fleet time, its
+// ratio, its mean and its new rating come out the same.
+pub proof fn nothing_before_a_rerating_counts(
+  standing: Standing,
+  other: Standing,
+  rerating: Rerating,
+  line: Line,
+  fleet_time: Microseconds?,
+) {
+  require is_in_order(standing.reratings.of(line.boat.key))
+  require standing.reratings.of(line.boat.key).has(rerating)
+  require identical(other, Standing { ..standing, races: other.races })
+  require rerating.races_before <= standing.races.size, other.races.size == standing.races.size
+  require identical(other.races[rerating.races_before..], standing.races[rerating.races_before..])
+  claim every entry: Entry {
+    formula.gives(standing, line, fleet_time, entry)
+      == formula.gives(other, line, fleet_time, entry)
+  }
+
+  key = line.boat.key
+  none_is_passed_over(standing.reratings.of(key), standing.races.size, rerating)
+  prove identical(formula.races_that_count(standing, key), formula.races_that_count(other, key))
+  prove formula.rating(standing, line) == formula.rating(other, line)
 }
