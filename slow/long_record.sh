@@ -1,6 +1,7 @@
 #!/bin/sh
-# Corrects the first of 3,000 races of 50 boats, and compares the outcome with a club whose sheets
-# were right all along. Entering them takes minutes. Run it in an empty folder, with PROGRAM set.
+# Corrects the first of 3,000 races of 50 boats, with 1,000 reratings among them, and compares the
+# outcome with a club whose sheets were right all along. Entering them takes minutes. Run it in an
+# empty folder, with PROGRAM set.
 set -eu
 
 boats=50
@@ -27,6 +28,9 @@ enter() {
       "$PROGRAM" -d "$1" settings --cap "$race" --window $((5 + race / 400)) --trim $((race % 3))
     fi
     if [ "$race" != "$3" ]; then sheet "$race" | "$PROGRAM" -d "$1" race "r$race"; fi
+    if [ $((race % 3)) = 2 ]; then
+      "$PROGRAM" -d "$1" rerate "b$((1 + race % (boats / 2)))" $((950000 + 30 * race))
+    fi
   done
 }
 
