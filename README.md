@@ -44,10 +44,24 @@ move a rating further. With `--preview`, they print the same and save nothing.
 
 They work on races that earlier versions saved, but those versions can't open a corrected record.
 
+## Setting a rating by hand
+    handicap rerate Auk 950000
+
+`rerate BOAT RATING` makes that the boat's current rating, however far it is from the old one. Later
+races adjust it from there, but its window starts afresh: like a new boat, it keeps its rating until
+it has more ratios than twice the trim. `history` shows each rerating as a `(rerated)` row.
+
+A rerating keeps its number and its place when races are amended or struck. `undo` has to put every
+rating back, so it's refused if a rerating since the race would prevent that. Use `strike` instead.
+
+It works on records that earlier versions saved, but those can't open one that has had a rerating.
+
 ## Crashes and backups
-After a crash, just repeat the last command. If it had been saved, it won't take effect twice. To
-back up, copy the whole folder while no command is running. Beside the log, club.count says how many
-changes have been saved, so a log that has lost its end is refused as damaged. If you have no
+After a crash, just repeat the last command. If it had been saved, it won't take effect twice,
+though a repeated `rerate` leaves a second row in the history, with a change of 0.
+
+To back up, copy the whole folder while no command is running. Beside the log, club.count says how
+many changes have been saved, so a log that has lost its end is refused as damaged. If you have no
 backup, remove that file to go on with what's left. A copy that lacks it can't be checked in this
 way, so see that it was copied.
 
@@ -59,8 +73,8 @@ Ratings, ratios and the cap are integers in parts per million, so 900000 is 0.9.
 
 1. A boat's corrected time is its elapsed time × its rating, so faster boats have higher ratings.
 2. Its ratio is the finishers' median corrected time ÷ its own.
-3. Its latest `window` ratios are taken, each restated at its current rating. The `trim` highest and
-   the `trim` lowest are dropped, and the rest are averaged.
+3. Its latest `window` ratios since it was last rerated are taken, each restated at its current
+   rating. The `trim` highest and the `trim` lowest are dropped, and the rest are averaged.
 4. Its rating is multiplied by that mean, but moves by no more than `cap`.
 
 NOTES.md gives the reasons for these choices. They have two limits:
@@ -82,28 +96,36 @@ Proved, for any club, settings and sheet:
 - Up to `trim` wild ratios can't pull the mean outside the range of the others. At least half of the
   finishers are at or inside the fleet's time, and at least half at or outside it. A mean above 1
   never lowers a rating, and one below 1 never raises it.
-- The latest race can always be undone, and no other can. Undoing races, one or several in turn,
-  gives every boat exactly the rating that it had before them, whatever happened to the settings or
-  to other boats in between. That leaves out a boat that was itself added or removed meanwhile. If
-  an earlier race was corrected, they get the ratings that the corrected record has at that point.
+- The latest race can be undone, unless a boat has since been rerated and isn't at its earlier
+  rating, and no other race can. Every boat then has the rating that the record, as corrected, had
+  for it before that race. Undoing races, one or several in turn, gives every boat exactly the
+  rating that it had before them, whatever happened to the settings or to other boats in between.
+  That leaves out a boat that was itself added, removed or rerated meanwhile, and a correction of an
+  earlier race.
+- Any boat in the club can be rerated, and then has just the rating that was given. That changes no
+  other boat's rating, and no result that's already entered.
+- In a race after a boat's rerating, its mean and its new rating don't depend on the races before
+  that rerating, except through the fleet's time.
+- Undoing or correcting a race loses no rerating, and leaves each with its number and between the
+  same other races. A boat's reratings go when it's removed.
 - Each race that a correction scores again is exactly what entering its right sheet would give,
-  under its own settings and after the corrected races before it. Earlier races, the boats and
-  today's settings stay as they are, and no race is dropped but the one that's struck.
+  under its own settings and after the corrected races and the reratings before it. Earlier races,
+  the boats and today's settings stay as they are, and no race is dropped but the one that's struck.
 - An amended sheet has the results that were listed, no boat that's OFF, and the others' results as
   they were. Its order is only tested.
 - A correction is one record in the log, and takes effect in the club whole or not at all. A preview
   never adds to the log.
-- A boat stays in the club while it has a race in the record, and nothing but a race, an undo or a
-  correction moves its rating. The reports of ratings, histories, races, results and corrections
-  can't panic.
+- A boat stays in the club while it has a race in the record, and nothing but a race, an undo, a
+  correction or a rerating moves its rating. The reports of ratings, histories, races, results,
+  corrections and reratings can't panic.
 - No two races in the record have the same name, and a name is free again once its race is undone or
   struck.
 - A change is only logged if the club that was just replayed accepted it. A command that changes the
   club only succeeds if the log took a change, and never exits with 0 or 4 if the club refused it or
   its save failed.
 - A race or a correction that's logged is the one that was just worked out, against the club that
-  was just replayed, and `race` and `amend` use all the lines that they read. Only src/storage
-  writes files.
+  was just replayed, and `race` and `amend` use all the lines that they read. A rerating that's
+  logged is the one that was asked for. Only src/storage writes files.
 - A logged change reads back as it was written. Replaying a record applies just that change to the
   club so far, once, or refuses the record.
 
