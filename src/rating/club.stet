@@ -486,6 +486,14 @@ fn Club.undo_race(edit self, name: Name) {
 
 // Undo has to put every rating back, and it can't take a rerating away.
 pub fn Club.rerating_blocks_undo(self, key: Text) -> Bool {
+  // It only does if the boat was rerated since the latest race, and isn't at its earlier rating.
+  claim if result {
+    @races.size > 0
+      and (any rerating in @reratings.of(key) { rerating.races_before == @races.size })
+      and @boats.get(key) is some(boat)
+      and @rating(key) != rating_at(@races[..@races.size - 1], @reratings, key, boat.first_rating)
+  }
+
   rerating = @reratings.latest(key, @races.size) else return false
   @races.size > 0
     and rerating.races_before == @races.size
