@@ -86,64 +86,77 @@ NOTES.md gives the reasons for these choices. They have two limits:
   the regulars, but not to a boat that joins at a published rating or returns after a long absence.
 
 ## What's proved, and what's tested
-Proved, for any club, settings and sheet:
+These are proved for any club, settings and sheet. "Before" and "after" mean the order in which
+things were entered, since the record has no dates.
+
+Scoring a race:
 - No race moves a rating by more than the cap that it was entered under, even after corrections. A
-  boat that didn't finish, or isn't on the sheet, keeps its rating. Scoring always meets these
-  rules, and they're also checked as each race or correction is saved or replayed.
+  boat that didn't finish, or isn't on the sheet, keeps its rating.
 - Scoring gives exactly the figures in "How a rating moves", with the club's own cap, window and
   trim, and the resulting rating is the one that takes effect. It refuses a sheet only for an
   unknown boat, a boat that's listed twice, or a number that doesn't fit in 64 bits.
-- Up to `trim` wild ratios can't pull the mean outside the range of the others. At least half of the
-  finishers are at or inside the fleet's time, and at least half at or outside it. A mean above 1
-  never lowers a rating, and one below 1 never raises it.
-- The latest race can be undone, unless a boat has since been rerated and isn't at its earlier
-  rating, and no other race can. Every boat then has the rating that the record, as corrected, had
-  for it before that race. Undoing races, one or several in turn, gives every boat exactly the
-  rating that it had before them, whatever happened to the settings or to other boats in between.
-  That leaves out a boat that was itself added, removed or rerated meanwhile, and a correction of an
-  earlier race.
+- Up to `trim` wild ratios can't pull a boat's mean outside the range of its other ratios.
+- A mean above 1 never lowers a rating, and one below 1 never raises it.
+- At least half of the finishers match or beat the fleet's time, and at least half match or trail
+  it.
+
+Undoing a race:
+- Only the latest race can be undone. That's refused only if a boat has been rerated since, and
+  isn't at the rating that it had before the race.
+- Undo gives every boat exactly the rating that it had before the race. If an earlier race has been
+  corrected meanwhile, that's its rating in the corrected record. The same goes for several races
+  undone in turn, whatever has happened to the settings. A boat that was added after the race has
+  its first rating.
+
+Rerating a boat:
 - Any boat in the club can be rerated, and then has just the rating that was given. That changes no
   other boat's rating, and no result that's already entered.
-- In a race after a boat's rerating, its mean and its new rating don't depend on the races before
-  that rerating, except through the fleet's time.
-- Undoing or correcting a race loses no rerating, and leaves each with its number and between the
-  same other races. A boat's reratings go when it's removed.
-- Each race that a correction scores again is exactly what entering its right sheet would give,
-  under its own settings and after the corrected races and the reratings before it. Earlier races,
-  the boats and today's settings stay as they are, and no race is dropped but the one that's struck.
-- An amended sheet has the results that were listed, no boat that's OFF, and the others' results as
-  they were. Its order is only tested.
+- Races before a rerating don't count in the boat's later means or ratings. They can still affect
+  the fleet's time, through the other boats' ratings.
+- Undoing or correcting a race loses no rerating, and changes neither its number nor its place among
+  the other races. A boat's reratings go when it's removed.
+
+Correcting a race:
+- Each race that's scored again is exactly what entering its right sheet would give, under its own
+  settings and after the corrected races and the reratings before it. Earlier races, the list of
+  boats and today's settings stay as they are, and no race is dropped but the one that's struck.
+- An amended race has the results that were listed, no boat that's OFF, and the others' results as
+  they were.
 - A correction is one record in the log, and takes effect in the club whole or not at all. A preview
   never adds to the log.
-- A boat stays in the club while it has a race in the record, and nothing but a race, an undo, a
-  correction or a rerating moves its rating. The reports of ratings, histories, races, results,
-  corrections and reratings can't panic.
-- No two races in the record have the same name, and a name is free again once its race is undone or
-  struck.
-- A change is only logged if the club that was just replayed accepted it. A command that changes the
-  club only succeeds if the log took a change, and never exits with 0 or 4 if the club refused it or
-  its save failed.
-- A race or a correction that's logged is the one that was just worked out, against the club that
-  was just replayed, and `race` and `amend` use all the lines that they read. A rerating that's
-  logged is the one that was asked for. Only src/storage writes files.
-- A logged change reads back as it was written. Replaying a record applies just that change to the
-  club so far, once, or refuses the record.
 
-Where the proofs stop:
-- They start from the lines that were read from the sheet, and end at the club's record and the
-  bytes that are given to the log. They don't cover the log's files, its count, or what's printed.
-- A replay doesn't score a race again. It checks each boat's starting rating, the cap and the rule
-  for non-finishers, and takes the ratios and means as they were logged.
+Keeping the record:
+- Nothing but a race, an undo, a correction or a rerating moves a rating.
+- A boat stays in the club while it has a race in the record.
+- No two races have the same name, and a name is free again once its race is undone or struck.
+- A change is only logged if the club, as just read from the log, accepts it. A race or a correction
+  is worked out against that same club, and logged unaltered.
+- A command that changes the club exits with 0 or 4 only if the log took a change, and never if the
+  change was refused or its save failed.
+- A logged change decodes to what was written. Reading it back applies just that change, once, or
+  refuses it.
+- The reports of ratings, histories, races, results, corrections and reratings can't panic.
+- Only src/storage writes files.
+
+The proofs start once the command line and the sheet have been read. They end at the club's record,
+and the bytes that are given to the log. Races that are read back aren't scored again: their
+starting ratings, the cap and the rule for non-finishers are checked, but their ratios and means are
+taken as they were logged.
 
 Only tested:
-- Surviving a kill, a power loss or a failing disk at each file operation, rebuilding the same
-  ratings from the log, noticing damage or a lost end, and commands that run at the same time.
-- That nothing that was reported or shown is lost, through runs of several such faults.
-- That a replay is given every saved record, and that each command makes the change that was asked
-  for. The printed ratings are compared with a plain model.
+- That each command acts on the boat, race, rating and settings that were typed, and makes the
+  change that was asked for.
+- That every line of a sheet is read, and read correctly. It's proved that `race` and `amend` lose
+  none after that.
+- Telling that two spellings are one name.
+- What's printed, and the order of an amended sheet, which breaks ties. The printed ratings are
+  compared with a plain model.
 - That a correction is refused just when it should be, and that a preview prints and refuses what
   the command would. Corrected clubs are compared with ones whose sheets were right all along.
-- Telling that two spellings are one name, reading sheets, and what the reports say.
+- That every saved change is read back from the log, and gives the same ratings.
+- Surviving a kill, a power loss or a failing disk at each file operation, and that nothing that was
+  reported or shown is lost, even through several such faults.
+- Noticing a log that's damaged or has lost its end, and commands that run at the same time.
 
 ## The code
 src/rating has the arithmetic and the club's rules, and can't reach a file. Its formula.stet states
