@@ -46,3 +46,57 @@ an example has `init --trim 0`, Auk at 900000 and Tern at 1100000.
 7. **One damaged byte inside the log closes the whole record.** Every command exits with 3, even once
    club.count is removed, so only a backup helps. README.md's way to go on with what's left works
    only for a log that has lost its end. Should the races before the damage be recoverable?
+
+## 2027-01-07, at a27319e
+**One bug found.** This review looked where the one above didn't.
+
+### Bug: README.md's way to go on with a log that has lost its end usually doesn't work
+It takes no crash to get such a club. In an empty folder:
+
+    handicap init
+    handicap add Auk 900000
+    handicap add Tern 1100000
+    for n in $(seq 17); do printf 'Auk,1:15:00\nTern,0:55:00\n' | handicap race "W$n"; done
+    truncate -s 2000 data/club.1    # the larger of club.0 and club.1 loses its end
+    rm data/club.count
+    handicap races
+
+- **The right answer** is W1 to W15, which are whole in what's left. README.md says of a log that has
+  lost its end: "If you have no backup, remove that file to go on with what's left." With 16 races,
+  and the same cut to the larger file, which is then club.0, that's just what happens.
+- **What it did:** `can't open the club's record: the journal is damaged`, with exit 3. So did
+  `ratings`, `history`, `add` and `init`. Without a backup, no command can reach any race or rating.
+- **How often:** a club of 20 boats and 200 races went on after losing the last 1% of its log's
+  contents, but not after losing 2%, 5%, 10%, 20% or 50%. In clubs of 2, 20 and 50 boats, the log
+  moved to the other file about once in 20 races, and it also does after a kill during a save. Cuts
+  that reached back before the latest move failed in this way. Item 7 above assumes that they work.
+
+### What else was tried
+All of it was on the built program:
+- 7,511 runs with an I/O error, a full disk or a kill injected at one system call after another,
+  once or from then on, in sound, killed, torn and uncounted clubs. Each change was there whole or
+  not at all, agreed with its exit code, and could be repeated.
+- 1,000 runs of five simulated power losses each, made by replaying the program's real writes and
+  dropping unsynced sectors at random, during recovery too. Nothing that was reported was lost.
+- Signals, Ctrl-C and a hang-up while a sheet is typed. Closed or full standard streams, and limits
+  on file size and open files.
+- Odd numbers, options and folder names, a club inside a club, links in place of the club's files,
+  and the folder replaced at seven points in a save.
+- 200 amendments of the first of 1,000 races of 50 boats. The log grew from 2 MB to 463 MB, and
+  `ratings` from 0.02 s to about 2 s, which is in line with README.md.
+
+### For the owner to decide
+The seven above still stand. These are new, and the worst is first.
+
+8. **Reports may not work on read-only media,** though NOTES.md says that a report only needs to read
+   the folder. Under `strace -e inject=fsync:error=EINVAL`, or `EROFS`, `ratings` and
+   `strike W1 --preview` on a sound club exit with 3. Linux should give EINVAL on a CD or a squashfs
+   image, but none could be mounted here, so this isn't counted as a bug. Should it work there?
+9. **`race` accepts a time that's far from plausible, with no warning.** Clock times without
+   `--start` are scored as 19 hours elapsed. `Tern,55:00:00`, for 55 minutes, beside `Auk,1:00:00`
+   gives Auk a ratio of 36953488, and with `--trim 0` moves both by the whole cap. `undo` or `amend`
+   mends it, if someone notices. Should there be a warning?
+10. **Restoring a backup while a command is saving can spoil the restored copy.** The race may be
+    reported as saved, with exit 0, while the restored club is refused as damaged or lacks that race.
+    README.md only says to make the backup while no command is running. Should it say so of
+    restoring too?
