@@ -595,6 +595,51 @@ test "a log that has lost its last race is reported, and isn't shown or added to
   })
 }
 
+const uneven_sheet = "Auk,1:15:00\nTern,0:55:00\n"
+
+fn with_auk_and_tern(settings: Str, scene: fn()) {
+  on_new_machine(() => {
+    for command in ["init {settings}", "add Auk 900000", "add Tern 1100000"] { _ = output(command) }
+    scene()
+  })
+}
+
+// Returns the paths of the log's two files, the smaller first.
+fn log_files_by_size() -> List<Text> {
+  files: List<Text> = ["data/club.0", "data/club.1"]
+  files.sorted_by(file => read_file_bytes(file)?.size else panic("the log has both files"))
+}
+
+fn cut_log(size: Size) {
+  file = log_files_by_size()[1]
+  contents = read_file_bytes(file) else panic("that's the log")
+  write_file(file, contents[..size])
+}
+
+// By the 17th race, the log has moved to its other file.
+test "removing the count goes on with the races that are whole in a log that was cut"
+    with scenarios {
+  with_auk_and_tern("", () => {
+    var whole = ""
+    for week in 1..=each(16, 17) {
+      _ = output("race W{week}", uneven_sheet)
+      if week == 15 { whole = output("races") }
+    }
+
+    cut_log(2000)
+    for command in ["races", "add Gull 950000"] {
+      refusal = run_command(command)
+      expect refusal.exit_code == 3 and refusal.stdout == ""
+      expect refusal.stderr.contains("remove data/club.count to go on with what the log has")
+    }
+
+    remove_file("data/club.count")
+    expect output("races") == whole
+    _ = output("race W16", uneven_sheet)
+    expect output("races").lines().size == 17
+  })
+}
+
 test "a race entered beside another command acts as if one ran after the other" with scenarios {
   set_time_limit(120s)
   other = each(
