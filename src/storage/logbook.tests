@@ -288,8 +288,9 @@ fn take_turn(turn: Turn, earlier: List<Club>) -> List<Club> {
   if Disk.has_snapshot() { earlier + attempted } else { possible }
 }
 
-// Fails the test if a change that was reported or shown is lost, or a failed one turns up.
-fn play(turns: [Turn]) {
+// Fails the test if a change that was reported or shown is lost, or a failed one turns up. Returns
+// the disk as it's left.
+fn play(turns: [Turn]) -> FakeDisk {
   var disk = FakeDisk.new(), possible = List<Club>()
   with Fs, Disk, FileInfo, FileControl = edit disk {
     _ = create("club", default_settings)
@@ -306,6 +307,7 @@ fn play(turns: [Turn]) {
 
   disk.restart(0)
   with Fs, Disk, FileInfo, FileControl = edit disk { expect possible.has(load("club")) }
+  disk
 }
 
 fn each_mishap(changes: Point) -> Mishap {
@@ -315,7 +317,7 @@ fn each_mishap(changes: Point) -> Mishap {
 
 test "whatever goes wrong in a save and then in a read, what's shown next is never lost" {
   // A save makes 15 changes to the disk, and a read that has to recover the log makes under 28.
-  play([
+  _ = play([
     Turn { action: :enter(0), mishap: each_mishap(16) },
     Turn { action: :look, mishap: each_mishap(28) },
     Turn { action: :look },
@@ -323,7 +325,7 @@ test "whatever goes wrong in a save and then in a read, what's shown next is nev
 }
 
 test "a save in doubt that was then shown to be missing doesn't come back" {
-  play([
+  _ = play([
     Turn { action: :enter(0), mishap: :syncs_fail(3) },
     Turn { action: :look, power_loss_seed: u8(each(0..20)) },
     Turn { action: :look },
@@ -331,5 +333,213 @@ test "a save in doubt that was then shown to be missing doesn't come back" {
 }
 
 test "through any run of mishaps, what was reported or shown is never lost" (turns: List<Turn>) {
-  play(turns)
+  _ = play(turns)
+}
+
+fn enter_race() -> Club { update("club", found => change_for(:enter(0), found)) }
+
+fn larger_file() -> Text {
+  if Fs.files["club/club.0"].size > Fs.files["club/club.1"].size {
+    "club/club.0"
+  } else {
+    "club/club.1"
+  }
+}
+
+fn used_size(file: Text) -> Size {
+  Fs.files[file].find_last_where(byte => byte != 0).map(last => last + 1) else 0
+}
+
+// Each change is a line, and the log's other lines are ASCII. A file that isn't in use begins with
+// dashes.
+fn whole_changes(contents: [u8]) -> Size {
+  if contents.starts_with("\n-") { return 0 }
+  contents.cut_last('\n').0.split('\n').filter(line => not line.is_ascii()).size
+}
+
+// Returns the size of the file up to the end of its first `changes` changes.
+fn whole_lines_size(file: Text, changes: Size) -> Size {
+  contents = Fs.files[file]
+  for size in 1..=contents.size {
+    if contents[size - 1] == '\n' and whole_changes(contents[..size]) == changes { return size }
+  }
+
+  panic("the log has that many changes")
+}
+
+// A log that stops right after its last change, as after a kill, moves when it's next opened.
+fn make_log_move() {
+  file = larger_file()
+  size = whole_lines_size(file, whole_changes(Fs.files[file]))
+  Fs.files[file].truncate(size)
+}
+
+// Starts a club whose log has moved that many times, with a race before each move and after the
+// last.
+fn start_moved_club(moves: Int) {
+  _ = create("club", default_settings)
+  _ = save(add_auk())
+  for _ in 0..moves {
+    _ = enter_race()
+    make_log_move()
+  }
+
+  _ = enter_race()
+  expect larger_file() == "club/club.{moves % 2}"
+}
+
+// Returns the club as it stood before each change in the log, and after the last.
+fn club_by_changes() -> List<Club> {
+  var state = Club.new(), clubs: List<Club> = [Club.new()]
+  wal.read("club", log_name, record => {
+    state.apply(bytes.try_decode<Change>(record) else panic("that's a change")) catch _ {
+      return false
+    }
+
+    clubs.push(state)
+    true
+  })
+
+  clubs
+}
+
+// Cuts the log to `size` bytes, and returns the club that's whole in what's left, if there is one.
+fn cut_log(size: Size, ruin: Ruin = :cut) -> Club? {
+  clubs = club_by_changes()
+  file = larger_file()
+  Fs.files[file] = ruined(Fs.files[file], size, ruin)
+  left = max(whole_changes(Fs.files["club/club.0"]), whole_changes(Fs.files["club/club.1"]))
+  if left == 0 { none } else { clubs[min(left, clubs.size - 1)] }
+}
+
+// Returns the club that a report shows, or that a change is made to.
+fn club_found(is_writing: Bool) -> Club {
+  if not is_writing { return load("club") }
+  var seen = Club.new()
+  _ = update("club", found => {
+    seen = found
+    :configure(found.settings)
+  })
+
+  seen
+}
+
+// The club is refused, with the remedy, unless it's whole. The remedy then gives just what's left.
+fn check_cut(size: Size, ruin: Ruin, is_writing: Bool) {
+  saved = load("club")
+  left = cut_log(size, ruin)
+  {
+    found = club_found(is_writing)
+    expect found == saved and left == saved
+  } catch Problem.unreadable(reason) {
+    expect reason.contains("remove club/club.count to go on with what the log has")
+  }
+
+  io.remove("club/club.count")
+  if left is some(whole) {
+    expect club_found(is_writing) == whole
+  } else {
+    expect club_found(is_writing) fails Problem.no_club
+    _ = create("club", default_settings)
+  }
+
+  next = save(:add_boat(Boat { name: name("Tern"), first_rating: 1_100_000 }))
+  Disk.restart(0)
+  expect load("club") == next and next.races == (left?.races else [])
+}
+
+test "wherever a log is cut, and however often it had moved, it goes on from its last whole change" {
+  set_time_limit(120s)
+  start_moved_club(each(0..=3))
+  ruin = each(Ruin.cut, Ruin.zeros)
+  is_writing = each(false, true)
+  sound = copy Fs.files
+  for size in 0..=used_size(larger_file()) {
+    with Fs, Disk, FileInfo, FileControl = FakeDisk.new() {
+      Fs.files = sound
+      check_cut(size, ruin, is_writing)
+    }
+  }
+}
+
+test "after any run of mishaps, a log that's cut goes on from its last whole change" (
+  turns: List<Turn>,
+  cut: u16,
+  is_writing: Bool,
+) {
+  with Fs, Disk, FileInfo, FileControl = play(turns) {
+    check_cut(Int(cut) % (used_size(larger_file()) + 1), :cut, is_writing)
+  }
+}
+
+test "a log that's cut after a kill in the middle of a move goes on from its last whole change" {
+  start_moved_club(each(0..=1))
+  make_log_move()
+  Disk.snapshot_at = each(0..30)
+  _ = enter_race()
+  with Fs, Disk, FileInfo, FileControl = Disk.at_snapshot() {
+    check_cut(each(40, 150), :cut, false)
+  }
+}
+
+test "removing the count never drops a whole change that comes after damage" {
+  start_moved_club(each(1..=2))
+  file = larger_file()
+  if each(false, true) { _ = cut_log(whole_lines_size(file, 3) + 5) }
+  io.remove("club/club.count")
+  sound = copy Fs.files
+  for at in 0..whole_lines_size(file, 2) {
+    Fs.files = sound
+    Fs.files[file][at] ^= 1
+    damaged = copy Fs.files
+    expect load("club") fails Problem.unreadable(_)
+    expect create("club", default_settings) fails Problem.unreadable(_)
+    expect Fs.files == damaged
+  }
+}
+
+// What interrupts a command at one of its changes to the disk.
+type Interruption = kill | power_loss | failed_change | failed_syncs
+
+test "whatever interrupts going on after a cut, the next run finds just the whole changes" {
+  set_time_limit(120s)
+  start_moved_club(each(1..=3))
+  left = cut_log(whole_lines_size(larger_file(), 3) - each(0, 5))
+  io.remove("club/club.count")
+  cut = copy Fs.files
+  interruption = each(Interruption.all)
+  for point in 0..changes_in_a_load() {
+    var disk = FakeDisk.new()
+    disk.files = cut
+    match interruption {
+      :kill | :power_loss => disk.snapshot_at = point
+      :failed_change => disk.failing_changes = [point]
+      :failed_syncs => disk.syncs_before_failure = point
+    }
+
+    with Fs, Disk, FileInfo, FileControl = edit disk {
+      {
+        shown = load("club")
+        expect shown == left
+      } catch Problem.unreadable(_) {
+        expect interruption is :failed_change | :failed_syncs
+      }
+    }
+
+    if disk.has_snapshot() { disk = disk.at_snapshot() }
+    arrange(edit disk, :nothing)
+    if interruption is :power_loss { disk.restart(point) }
+    with Fs, Disk, FileInfo, FileControl = edit disk {
+      expect load("club") == left
+      next = enter_race()
+      Disk.restart(0)
+      expect load("club") == next
+    }
+  }
+}
+
+fn changes_in_a_load() -> Int {
+  before = Disk.changes_tried
+  _ = load("club")
+  Disk.changes_tried - before
 }
