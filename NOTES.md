@@ -17,13 +17,15 @@
    report, is still there, with the same ratings. The one that I was entering is there whole or not
    at all, and for a correction that includes all its effects on later races.
 6. No race counts twice, even if I enter it again after a crash.
-7. If the log has lost a change that club.count counted, I'm told, and nothing is shown or added.
+7. While club.count counts a change that the log has lost, I'm told, and nothing is shown or added.
 8. After any corrections, every rating, history and result is exactly what it would be if the right
    sheets had been entered in the first place, each under its own settings, and the struck races
    never had.
 9. A correction that's refused or previewed changes nothing.
 10. Rerating my boat changes no other boat's rating, and no result that's already entered.
 11. No ratio from before my boat was rerated counts in the mean of a race after that.
+12. Going on after a cut keeps every change that's whole in what's left, exactly, and adds none, even
+    if a crash interrupts it.
 
 ## Other rules
 - Earlier ratios are restated at the boat's current rating, as ratio × rating then ÷ rating now.
@@ -75,5 +77,8 @@
 - If club.count can't be updated, the change still stands, with a warning. The next run mends it.
 - A report only needs to read the folder, unless club.count is missing or behind, as after a crash.
   Then it recovers the log first, and is refused if the folder is read-only or there's no room.
+- A cut that leaves no whole change leaves no club, once club.count is removed. `init` starts one.
+- Going on after a cut can take room for two more copies of the log. The work is done in the folder
+  club.mending, which may be removed if a crash or a full disk leaves it behind.
 - Commands on the same club wait their turn.
 - The log's files are private to the account that started the club.

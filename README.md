@@ -62,8 +62,9 @@ though a repeated `rerate` leaves a second row in the history, with a change of 
 
 To back up, copy the whole folder while no command is running. Beside the log, club.count says how
 many changes have been saved, so a log that has lost its end is refused as damaged. If you have no
-backup, remove that file to go on with what's left. A copy that lacks it can't be checked in this
-way, so see that it was copied.
+backup, remove that file to go on with what's left: wherever the log was cut, the club is then as it
+stood after the last whole change. A copy that lacks club.count can't be checked in this way, so see
+that it was copied. Damage in the middle of a log may still need a backup.
 
 The exit code is 1 if the request is refused, 2 for a wrong command line, 3 if the record can't be
 read or saved, and 4 if the command was carried out but its output was lost.
@@ -129,8 +130,10 @@ Keeping the record:
 - Nothing but a race, an undo, a correction or a rerating moves a rating.
 - A boat stays in the club while it has a race in the record.
 - No two races have the same name, and a name is free again once its race is undone or struck.
-- A change is only logged if the club, as just read from the log, accepts it. A race or a correction
-  is worked out against that same club, and logged unaltered.
+- A new change is only logged if the club, as just read from the log, accepts it. A race or a
+  correction is worked out against that same club, and logged unaltered.
+- A cut log is only replaced once the changes that were found whole in it, and no others, have been
+  written to a new one, in order. Finding them, and putting the new log in place, are only tested.
 - A command that changes the club exits with 0 or 4 only if the log took a change, and never if the
   change was refused or its save failed.
 - A logged change decodes to what was written. Reading it back applies just that change, once, or
@@ -157,6 +160,7 @@ Only tested:
 - Surviving a kill, a power loss or a failing disk at each file operation, and that nothing that was
   reported or shown is lost, even through several such faults.
 - Noticing a log that's damaged or has lost its end, and commands that run at the same time.
+- That a log that's cut at any byte goes on with just its whole changes, even if that's interrupted.
 
 ## The code
 src/rating has the arithmetic and the club's rules, and can't reach a file. Its formula.stet states

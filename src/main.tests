@@ -640,6 +640,29 @@ test "removing the count goes on with the races that are whole in a log that was
   })
 }
 
+// The log has moved, and has then been cut in W2. Its count is gone.
+fn after_a_cut(scene: fn()) {
+  with_auk_and_tern("", () => {
+    write_file("sheet.csv", uneven_sheet)
+    for week in 1..=17 { _ = output("race W{week} sheet.csv") }
+    cut_log(350)
+    remove_file("data/club.count")
+    scene()
+  })
+}
+
+test "through a kill, a power loss or a failing disk, a race after a cut is saved whole or not at all"
+    with scenarios {
+  set_time_limit(120s)
+  after_a_cut(() => check_all_or_nothing("race W2 sheet.csv", reads: ["races"]))
+}
+
+test "commands that both have to mend a cut log take turns" with scenarios {
+  set_time_limit(120s)
+  other = each("races", "race W3 sheet.csv")
+  after_a_cut(() => check_concurrent("race W2 sheet.csv", other, reads: ["races"]))
+}
+
 test "a race entered beside another command acts as if one ran after the other" with scenarios {
   set_time_limit(120s)
   other = each(

@@ -21,7 +21,10 @@ sheet() {
 
 "$PROGRAM" init > out
 for boat in $(seq "$boats"); do "$PROGRAM" add "b$boat" 1000000 > out; done
-for race in $(seq "$races"); do sheet "$race" | "$PROGRAM" race "r$race" > out; done
+for race in $(seq "$races"); do
+  sheet "$race" | "$PROGRAM" race "r$race" > out
+  if [ "$race" = 150 ]; then "$PROGRAM" history b1 > halfway; fi
+done
 
 # The fastest boat takes about 3360 s and the slowest 3960 s, so their ratings end up near 1.18 to 1.
 "$PROGRAM" ratings > before
@@ -72,14 +75,30 @@ for delay in $(seq 0 15 300); do
   "$PROGRAM" history b1 | cmp - amended
 done
 
+# A log that's cut in race 151 is refused until its count is removed, and then has 150 races.
+cp -R data cut
+log=$(ls -S cut/club.[01] | head -n 1)
+truncate -s "$(grep -abo r151 "$log" | head -n 1 | cut -d: -f1)" "$log"
+code=0
+"$PROGRAM" -d cut races > out 2> err || code=$?
+[ "$code" = 3 ] || fail "races exited with $code on a cut log"
+grep -q 'remove cut/club.count' err
+rm cut/club.count
+"$PROGRAM" -d cut history b1 2> err | cmp - halfway
+"$PROGRAM" -d cut race r151 sheet.csv > out
+[ ! -e cut/club.mending ] || fail "mending left its scratch folder behind"
+
 # Damage in the middle of the log is reported, and never read as a shorter history.
 for log in data/club.0 data/club.1; do
   if [ "$(wc -c < "$log")" -gt 200000 ]; then
     printf 'damage' | dd of="$log" bs=1 seek=100000 conv=notrunc 2> err
   fi
 done
-for command in "ratings" "race again sheet.csv"; do
-  code=0
-  "$PROGRAM" $command > out 2> err || code=$?
-  [ "$code" = 3 ] || fail "$command exited with $code on a damaged log"
+for count in kept removed; do
+  if [ "$count" = removed ]; then rm data/club.count; fi
+  for command in "ratings" "race again sheet.csv"; do
+    code=0
+    "$PROGRAM" $command > out 2> err || code=$?
+    [ "$code" = 3 ] || fail "$command exited with $code on a damaged log, with its count $count"
+  done
 done

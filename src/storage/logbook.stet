@@ -10,9 +10,9 @@ import io
 import rating/arithmetic { Count }
 import rating/club { Change, Club, Settings }
 import server/wal
+import ./log_files { log_name }
+import ./salvage
 import ./tally
-
-const log_name = "club"
 
 pub type Problem = no_club | club_exists | unreadable(Text) | not_saved(Text) | maybe_saved(Text)
 
@@ -20,7 +20,7 @@ pub type Problem = no_club | club_exists | unreadable(Text) | not_saved(Text) | 
 pub fn create(folder: Path, settings: Settings) -> Club {
   claim before append(_, change) { Club.apply(_, change) returned _ }
   claim if succeeds { append(_, :configure(settings)) returned _ }
-  claim never uses wal.BlockingLog.append except [append]
+  claim never uses wal.BlockingLog.append except [append, salvage.write_log]
 
   var state = Club.new()
   state.apply(:configure(settings))
@@ -44,9 +44,9 @@ pub fn update<E>(folder: Path, decide: fn(Club) -> Change fails E) -> Club {
       and after Replay.finish(_) returned _ { Club.apply(_, change) returned _ }
   }
 
-  claim if succeeds { wal.BlockingLog.append returned _ }
-  claim wal.BlockingLog.append.calls.size <= 1
-  claim never uses wal.BlockingLog.append except [append]
+  claim if succeeds { append returned _ }
+  claim append.calls.size <= 1
+  claim never uses wal.BlockingLog.append except [append, salvage.write_log]
 
   // The club that judges the change is the one that was just replayed.
   claim before Club.apply(judge, _) {
@@ -67,24 +67,28 @@ pub fn update<E>(folder: Path, decide: fn(Club) -> Change fails E) -> Club {
 
 // Rebuilds the club. It only changes its files if it has to recover them after a crash.
 pub fn load(folder: Path) -> Club {
-  claim wal.BlockingLog.append never called
+  claim never uses wal.BlockingLog.append except [salvage.write_log]
 
   read_if_all_counted(folder) else recover(folder)
 }
 
-// Returns none if the log has a change that isn't counted, which a power loss might still take
-// away. Syncing it wouldn't do, since a sync can succeed without saving what an earlier one
-// dropped.
+// Returns none if the log has to be mended, or has a change that isn't counted, which a power loss
+// might still take away. Syncing it wouldn't do, since a sync can succeed without saving what an
+// earlier one dropped.
 fn read_if_all_counted(folder: Path) -> Club? {
   claim never uses files except [files.read, lock, io.sync_all]
 
   _lock = lock_existing(folder, shared: true)
   var replay = Replay {}
-  wal.read(folder, log_name, record => replay.add(record)) catch e { fail unreadable(e) }
+  wal.read(folder, log_name, record => replay.add(record)) catch e {
+    if may_salvage(folder, e) { return none }
+    fail unreadable(folder, e)
+  }
+
   if uncounted_changes(folder, replay) > 0 { return none }
 
   // A save that failed may have removed its record without a sync. Once missed, it mustn't return.
-  io.sync_all(log_files(folder)) catch e { fail Problem.unreadable("{e}") }
+  io.sync_all(log_files.paths(folder)) catch e { fail Problem.unreadable("{e}") }
   replay.finish()
 }
 
@@ -129,14 +133,11 @@ fn Replay.finish(take self) -> Club {
 // Returns how many more changes were replayed than the tally has. Fewer means that some are lost.
 fn uncounted_changes(folder: Path, replay: Replay) -> Count {
   found = tally.read(folder) catch e { fail Problem.unreadable("{e}") }
-  remedy = "Restore a backup, or remove {tally.file(folder)} to go on with what the log has"
-  counted = found else fail Problem.unreadable("its count of changes is damaged. {remedy}")
+  counted = found else fail Problem.unreadable("its count of changes is damaged. {remedy(folder)}")
   Count.of(replay.changes - counted) else fail Problem.unreadable(
-    "the log has only {replay.changes} of the {counted} changes that were saved. {remedy}"
+    "the log has only {replay.changes} of the {counted} changes that were saved. {remedy(folder)}"
   )
 }
-
-fn log_files(folder: Path) -> List<Path> { ["{folder}/{log_name}.0", "{folder}/{log_name}.1"] }
 
 fn lock(folder: Path, shared: Bool) -> io.Lock {
   io.lock("{folder}/", shared: shared) catch e {
@@ -147,7 +148,7 @@ fn lock(folder: Path, shared: Bool) -> io.Lock {
 // Opening a log creates it, which a mistyped folder's name mustn't lead to.
 fn lock_existing(folder: Path, shared: Bool) -> io.Lock {
   held = lock(folder, shared)
-  files = log_files(folder) + [tally.file(folder)]
+  files = log_files.paths(folder) + [tally.file(folder)]
   has_log = files.any(has_contents) catch e { fail Problem.unreadable("{e}") }
 
   if not has_log { fail Problem.no_club }
@@ -158,7 +159,8 @@ fn has_contents(file: Path) -> Bool { io.stat(file) is some(found) and found.siz
 
 fn open(folder: Path, edit replay: Replay) -> wal.BlockingLog {
   log = wal.open_blocking(folder, log_name, record => replay.add(record)) catch e {
-    fail unreadable(e)
+    if not may_salvage(folder, e) { fail unreadable(folder, e) }
+    open_salvaged(folder, edit replay)
   }
 
   // Until it's ok, what was replayed might not last, so even a refusal could mislead.
@@ -170,9 +172,36 @@ fn open(folder: Path, edit replay: Replay) -> wal.BlockingLog {
   log
 }
 
+// Removing the count is how the secretary agrees to go on without what the log has lost.
+fn may_salvage(folder: Path, failure: error.Error) -> Bool {
+  failure.cause is :damaged
+    and not (io.exists(tally.file(folder)) catch e { fail Problem.unreadable("{e}") })
+}
+
+fn open_salvaged(folder: Path, edit replay: Replay) -> wal.BlockingLog {
+  var trial = Replay {}
+  is_mended = salvage.mend(folder, record => trial.add(record)) catch e {
+    fail Problem.unreadable(match e {
+      io.Error(failure) => "{failure}"
+      error.Error(failure) => failure.operator_message()
+    })
+  }
+
+  if not is_mended {
+    fail Problem.unreadable("the journal is damaged, and not just at its end. Restore a backup")
+  }
+
+  Log.line("handicap: the log had lost its end. Changes that were whole, and kept: {trial.changes}")
+  replay = Replay {}
+  wal.open_blocking(folder, log_name, record => replay.add(record)) catch e {
+    fail Problem.unreadable(e.operator_message())
+  }
+}
+
 fn append(edit log: wal.BlockingLog, change: Change) {
   claim before wal.BlockingLog.append(_, record) { bytes.spells(record, change) }
   claim succeeds == (wal.BlockingLog.append returned _)
+  claim wal.BlockingLog.append.calls.size <= 1
 
   log.append(bytes.encode(change)) catch e {
     reason = e.operator_message()
@@ -184,4 +213,11 @@ pub proof fn a_change_reads_back(change: Change) {
   claim bytes.try_decode<Change>(bytes.encode(change)) == change
 }
 
-fn unreadable(cause: error.Error) -> Problem { :unreadable(cause.operator_message()) }
+fn unreadable(folder: Path, failure: error.Error) -> Problem {
+  if failure.cause is not :damaged { return :unreadable(failure.operator_message()) }
+  :unreadable("the journal is damaged. {remedy(folder)}, if it has only lost its end")
+}
+
+fn remedy(folder: Path) -> Text {
+  "Restore a backup, or remove {tally.file(folder)} to go on with what the log has"
+}

@@ -109,7 +109,7 @@ test "whichever file loses its end, and wherever, the club is found whole or rep
 
 test "a club whose log is gone isn't started afresh while its count is there" {
   _ = create("club", default_settings)
-  for file in log_files("club") { io.remove(file) }
+  for file in log_files.paths("club") { io.remove(file) }
   expect load("club") fails Problem.unreadable(_)
   expect create("club", default_settings) fails Problem.unreadable(_)
 }

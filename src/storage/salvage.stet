@@ -1,0 +1,80 @@
+// Makes a sound log of the records that are whole in one that has lost its end.
+//
+// server/wal does that itself, unless the cut reaches back before the log's latest move. Then it
+// calls the log damaged. All the work here is done in a scratch folder, by server/wal, and the
+// club's own files are only replaced at the end.
+import error
+import io
+import server/wal
+import ./log_files { log_name }
+
+// Returns false, and leaves the log as it is, if it has other damage or `replay` refuses a record.
+internal fn mend(folder: Path, replay: fn([u8]) -> Bool) -> Bool {
+  // The club's files are only replaced once just the records that were found have been written.
+  claim before write_log(_, written) { last whole_records returned found and found == written }
+  claim before io.copy_file(_, _, _) { write_log returned _ }
+
+  scratch: Path = "{folder}/{log_name}.mending"
+  var is_mended = false
+  if whole_records(folder, scratch) is some(records) and records.all(record => replay(record)) {
+    write_log(scratch, records)
+
+    // The new log goes in first, so wherever a crash comes, one of the files has every record.
+    for name in log_files.names { io.copy_file("{scratch}/{name}", "{folder}/{name}") }
+    is_mended = true
+  }
+
+  io.remove_tree(scratch)
+  is_mended
+}
+
+// If a move or a mend was interrupted, both files hold the log, and either may have more of it.
+fn whole_records(folder: Path, scratch: Path) -> List<List<u8>>? {
+  var longest = List<List<u8>>()
+  for name in log_files.names {
+    records = try records_in(io.read("{folder}/{name}"), name, scratch)
+    if longest.first_items(records.size) != records.first_items(longest.size) { return none }
+    if records.size > longest.size { longest = records }
+  }
+
+  longest
+}
+
+// Returns none if there's a whole line that can't be read, since a cut doesn't leave one.
+fn records_in(contents: [u8], name: Str, scratch: Path) -> List<List<u8>>? {
+  var records = List<List<u8>>()
+  if log_files.is_spare(contents) { return records }
+
+  // Unlike `wal.read`, opening a log replays the records that come before the damage.
+  lay_out(scratch, name, contents)
+  _ = wal.open_blocking(scratch, log_name, record => {
+    records.push(record)
+    true
+  }) catch error.Error { cause: :damaged, .. } {
+    if log_files.whole_lines(contents) > 1 + records.size { return none }
+  }
+
+  records
+}
+
+internal fn write_log(scratch: Path, records: [List<u8>]) {
+  // It logs each of the records once, in order, and nothing else.
+  claim before wal.BlockingLog.append(_, record) {
+    records.get(wal.BlockingLog.append.calls.size) is some(next) and record == next
+  }
+
+  claim if succeeds {
+    wal.BlockingLog.append.calls.size == records.size and wal.BlockingLog.append never failed
+  }
+
+  lay_out(scratch, log_files.names[0], [])
+  var log = wal.open_blocking(scratch, log_name, _ => false)
+  for record in records { log.append(record) }
+}
+
+// Leaves just that one file in the scratch folder.
+fn lay_out(scratch: Path, name: Str, contents: [u8]) {
+  io.remove_tree(scratch, durable: false)
+  io.make_folders(scratch, durable: false)
+  io.save_private("{scratch}/{name}", contents)
+}
