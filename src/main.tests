@@ -466,6 +466,63 @@ test "a race that a rerating follows can't be undone, but can be struck" with sc
   })
 }
 
+const uneven_sheet = "Auk,1:15:00\nTern,0:55:00\n"
+
+fn with_auk_and_tern(settings: Str, scene: fn()) {
+  on_new_machine(() => {
+    for command in ["init {settings}", "add Auk 900000", "add Tern 1100000"] { _ = output(command) }
+    scene()
+  })
+}
+
+fn warning(first: Str, last: Str) -> Text {
+  "handicap: warning: the corrected time of \"{last}\" is more than three times that of \"{first}\": "
+    + "check the times and --start\n"
+}
+
+test "a clock time without --start, or minutes typed as hours, is saved with a warning"
+    with scenarios {
+  with_auk_and_tern("--cap 20000 --window 2 --trim 0", () => {
+    expect run_command("race W1 --start 18:30:00", input: "Auk,19:35:00\nTern,19:25:00\n")
+      == CommandResult {
+        stdout: """
+          W1: fleet time 0:59:30
+          Boat  Elapsed  Corrected    Ratio     Mean   Before  Change    After
+          Auk   1:05:00    0:58:30  1017094  1017094   900000  +15385   915385
+          Tern  0:55:00    1:00:30   983471   983471  1100000  -18182  1081818
+
+          """,
+      }
+
+    amended = """
+      W1: fleet time 9:18:33
+      Boat   Elapsed  Corrected    Ratio     Mean   Before  Change    After
+      Tern   0:55:00    1:00:30  9232231  9232231  1100000  +20000  1120000
+      Auk   19:34:00   17:36:36   528630   528630   900000  -20000   880000
+      Later races scored again: 0
+      Boat      Was  Change      Now
+      Auk    915385  -35385   880000
+      Tern  1081818  +38182  1120000
+
+      """
+    expect run_command("amend W1 --preview", input: "Auk,19:34:00\n")
+      == CommandResult { stdout: "{amended}Nothing was saved.\n", stderr: warning("Tern", "Auk") }
+    expect run_command("amend W1", input: "Auk,19:34:00\n")
+      == CommandResult { stdout: amended, stderr: warning("Tern", "Auk") }
+
+    expect output("rerate Auk 1050000") == "Rerated Auk from 880000 to 1050000.\n"
+    entered = """
+      W2: fleet time 31:19:30
+      Boat   Elapsed  Corrected     Ratio      Mean   Before  Change    After
+      Auk    1:00:00    1:03:00  29833333  29833333  1050000  +20000  1070000
+      Tern  55:00:00   61:36:00    508523   4787947  1120000  +20000  1140000
+
+      """
+    expect run_command("race W2", input: "Auk,1:00:00\nTern,55:00:00\n")
+      == CommandResult { stdout: entered, stderr: warning("Auk", "Tern") }
+  })
+}
+
 // The log's two files in base 64, as the program wrote them before it had corrections. They hold
 // the club of `after_two_weeks`, with the cap then set to 1.
 const older_log = """
@@ -592,15 +649,6 @@ test "a log that has lost its last race is reported, and isn't shown or added to
     _ = output("race second sheet.csv")
     write_file("data/club.0", earlier)
     expect run_command(each("ratings", "race third sheet.csv")).exit_code == 3
-  })
-}
-
-const uneven_sheet = "Auk,1:15:00\nTern,0:55:00\n"
-
-fn with_auk_and_tern(settings: Str, scene: fn()) {
-  on_new_machine(() => {
-    for command in ["init {settings}", "add Auk 900000", "add Tern 1100000"] { _ = output(command) }
-    scene()
   })
 }
 
