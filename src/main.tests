@@ -523,6 +523,46 @@ test "a clock time without --start, or minutes typed as hours, is saved with a w
   })
 }
 
+// Returns what the command printed on standard error. It has to succeed.
+fn remarks(arguments: Str, input: Str = "") -> Text {
+  result = run_command(arguments, input: input)
+  expect result.exit_code == 0
+  result.stderr
+}
+
+test "exactly three times gets no warning, and a microsecond more does" with scenarios {
+  on_new_machine(() => {
+    for command in ["init", "add a 1000000", "add b 3000000", "add c 3000001"] {
+      _ = output(command)
+    }
+
+    expect remarks("race one", "a,0:00:01\nb,0:00:01") == ""
+    expect remarks("race two", "a,0:00:01\nc,0:00:01") == warning("a", "c")
+
+    // Three times these wouldn't fit in 64 bits.
+    expect remarks("race three", "b,800000000:00:00\nc,800000000:00:00") == ""
+  })
+}
+
+test "a warning names the first and last finishers in the results, and only judges its own race"
+    with scenarios {
+  on_new_machine(() => {
+    _ = output("init")
+    for boat in ["A", "B", "C", "D", "E"] { _ = output("add {boat} 1000000") }
+    expect remarks("race one", "a,19:35:00\nb,19:25:00\nc,DNF") == ""
+    expect remarks("race two", "d,9:00:00\nb,1:00:00\nc,9:00:00\na,1:00:00\ne,DNF")
+      == warning("B", "C")
+    expect remarks("amend two", "e,2:00:00") == warning("B", "C")
+    for command in ["amend one", "strike one --preview", "strike one", "results two"] {
+      expect remarks(command, "a,19:34:00") == ""
+    }
+
+    expect run_command("race two", input: "a,1:00:00\nb,9:00:00")
+      == refused(`the race "two" has already been entered`)
+    expect remarks("amend two", "c,OFF\nd,DNF") == ""
+  })
+}
+
 // The log's two files in base 64, as the program wrote them before it had corrections. They hold
 // the club of `after_two_weeks`, with the cap then set to 1.
 const older_log = """
@@ -914,6 +954,23 @@ fn set_rules(folder: Str, rules: ModelRules) {
   )
 }
 
+// What `race` or `amend` says on standard error, of a sheet that comes after those events.
+fn model_warning(earlier: [Event], sheet: [(Int, Outing)]) -> Text {
+  ratings = ratings_after(earlier)
+  var first: (Int, Int)? = none, last: (Int, Int)? = none  // A boat, and its corrected time.
+  for (boat, outing) in sheet {
+    time = (seconds_of(outing) else continue) * ratings[boat]
+    if first is not some(best) or time < best.1 { first = (boat, time) }
+    if last is not some(worst) or time >= worst.1 { last = (boat, time) }
+  }
+
+  if first is some(best) and last is some(worst) and worst.1 > 3 * best.1 {
+    warning("b{best.0}", "b{worst.0}")
+  } else {
+    ""
+  }
+}
+
 // Enters the race in the program and in the model, unless nobody came. It takes the first name
 // that's free, so the names of struck races are used again.
 fn race_both(edit events: List<Event>, outings: [Outing], rules: ModelRules) {
@@ -924,7 +981,8 @@ fn race_both(edit events: List<Event>, outings: [Outing], rules: ModelRules) {
 
   if sheet.is_empty() { return }
   while events.any(event => event is :raced(race) and race.name == "r{number}") { number += 1 }
-  _ = output("race r{number}", sheet_text(sheet))
+  entered = run_command("race r{number}", input: sheet_text(sheet))
+  expect entered.exit_code == 0 and entered.stderr == model_warning(events, sheet)
   events.push(:raced(ModelRace { name: "r{number}", rules, sheet }))
 }
 
@@ -945,7 +1003,7 @@ fn rerate_both(edit events: List<Event>, boat: Int, given: Int?) {
   events.push(:rerated(boat, rating))
 }
 
-fn amend_both(edit race: ModelRace, changes: [Outing?], is_backward: Bool) {
+fn amend_both(edit race: ModelRace, earlier: [Event], changes: [Outing?], is_backward: Bool) {
   var lines = List<(Int, Outing)>(), sheet = copy race.sheet
   for boat, change in changes {
     if change is some(outing) { lines.push((boat, outing)) }
@@ -964,7 +1022,9 @@ fn amend_both(edit race: ModelRace, changes: [Outing?], is_backward: Bool) {
   is_refused = lines.is_empty() or sheet.is_empty()
   amended = run_command("amend {race.name}", input: sheet_text(lines))
   expect amended.exit_code == if is_refused { 1 } else { 0 }
-  if not is_refused { race.sheet = sheet }
+  if is_refused { return }
+  expect amended.stderr == model_warning(earlier, sheet)
+  race.sheet = sheet
 }
 
 // Takes the program and the model through the steps, and compares their ratings after each. Returns
@@ -979,12 +1039,12 @@ fn follow(steps: [Step]) -> List<Event> {
       :undo => undo_both(edit events)
       :amend(which, changes, is_backward) => if pick_race(events, which) is some((at, race)) {
         var amended = copy race
-        amend_both(edit amended, changes, is_backward)
+        amend_both(edit amended, events[..at], changes, is_backward)
         events[at] = :raced(amended)
       }
       :strike(which) => if pick_race(events, which) is some((at, struck)) {
         _ = events.remove(at)
-        _ = output("strike {struck.name}")
+        expect run_command("strike {struck.name}") is CommandResult { exit_code: 0, stderr: "", .. }
       }
       :rerate(which, rating) => rerate_both(edit events, Int(which) % model_ratings.size, rating)
       :rules(cap, trim, spare) => {
@@ -999,7 +1059,7 @@ fn follow(steps: [Step]) -> List<Event> {
   events
 }
 
-test "the printed ratings match a plain model" (steps: List<Step>) with scenarios {
+test "the printed ratings and warnings match a plain model" (steps: List<Step>) with scenarios {
   on_new_machine(() => { _ = follow(steps) })
 }
 
