@@ -26,6 +26,7 @@
 11. No ratio from before my boat was rerated counts in the mean of a race after that.
 12. Going on after a cut keeps every change that's whole in what's left, exactly, and adds none, even
     if a crash interrupts it.
+13. A warning never changes what's saved, the standard output or the exit code.
 
 ## Other rules
 - Earlier ratios are restated at the boat's current rating, as ratio × rating then ÷ rating now.
@@ -46,6 +47,9 @@
 - DNF is the only result without a time. Leave a boat that didn't start off the sheet.
 - A sheet is refused whole if it's empty, has a bad line or an unknown boat, lists a boat twice, or
   leads to a number that doesn't fit in 64 bits.
+- The warning for a wild time compares corrected times before they're rounded to the second. It
+  judges only the race that's entered or amended, with all its finishers, and not those that are
+  scored again after it. It comes after the output, and a command that's refused gets none.
 - Results are listed by corrected time, with ties in the sheet's order and non-finishers last.
 - Boats are listed in the order of their lower-case Unicode characters, so Étoile follows Zephyr.
 - A clock time after midnight is written past 24, as in 24:10:00.

@@ -27,6 +27,11 @@ The third race prints:
 A sheet is CSV with no header. Its times are elapsed times, or clock times if you give `--start`.
 `handicap --help` lists the other commands: `settings`, `remove`, `races` and `results`.
 
+If a race's longest corrected time is more than three times its shortest, `race` and `amend` print a
+warning on standard error, even in a preview. It names the first and last finishers, and changes
+nothing else. It only compares the boats with each other, so a whole sheet of clock times that's
+entered without `--start` passes for a long race.
+
 ## Correcting an earlier race
     printf 'Auk,1:04:00\nSea Mew,OFF\n' > fix.csv
     handicap amend "Week 1" fix.csv --preview
@@ -100,6 +105,8 @@ Scoring a race:
 - A mean above 1 never lowers a rating, and one below 1 never raises it.
 - At least half of the finishers match or beat the fleet's time, and at least half match or trail
   it.
+- The check for wild times flags a race just when one finisher's corrected time is more than three
+  times another's. That `race` and `amend` print its warning, with the right names, is only tested.
 
 Undoing a race:
 - Only the latest race can be undone. That's refused only if a boat has been rerated since, and
@@ -138,7 +145,8 @@ Keeping the record:
   change was refused or its save failed.
 - A logged change decodes to what was written. Reading it back applies just that change, once, or
   refuses it.
-- The reports of ratings, histories, races, results, corrections and reratings can't panic.
+- The reports of ratings, histories, races, results, corrections and reratings can't panic, and nor
+  can the check for wild times.
 - Only src/storage writes files.
 
 The proofs start once the command line and the sheet have been read. They end at the club's record,

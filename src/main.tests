@@ -563,6 +563,17 @@ test "a warning names the first and last finishers in the results, and only judg
   })
 }
 
+test "a warning is still given if the output is lost, and leaves that exit code alone"
+    with scenarios {
+  with_auk_and_tern("", () => {
+    write_file("sheet.csv", "Auk,1:00:00\nTern,55:00:00\n")
+    process = start_command("race W1 sheet.csv")
+    process.close_output()
+    expect process.wait_for_exit(1m) == 4
+    expect process.stderr().ends_with(warning("Auk", "Tern"))
+  })
+}
+
 // The log's two files in base 64, as the program wrote them before it had corrections. They hold
 // the club of `after_two_weeks`, with the cap then set to 1.
 const older_log = """

@@ -37,6 +37,15 @@ sheet 0 > sheet.csv
 if cmp -s before after; then fail "the race moved no rating"; fi
 "$PROGRAM" undo last > out
 
+# A warning that can't be written changes nothing else.
+printf 'b1,1:00:00\nb2,55:00:00\n' > wild.csv
+"$PROGRAM" race wild wild.csv > warned 2> err
+grep -q warning err
+"$PROGRAM" undo wild > out
+"$PROGRAM" race wild wild.csv > out 2> /dev/full
+cmp out warned
+"$PROGRAM" undo wild > out
+
 # However early the kill comes, entering the race again leaves it counted exactly once.
 for delay in $(seq 0 4 80); do
   "$PROGRAM" race last sheet.csv > out &

@@ -15,6 +15,9 @@ import ./reports
 import ./sheet { BadSheet }
 import ./times
 
+// What a command has to say, on standard output and on standard error.
+type Answer { output: Text, warning: Text? = none }
+
 // Returns the exit code.
 pub fn run() -> u8 {
   // The exit code never says that a command was carried out if it failed.
@@ -22,7 +25,7 @@ pub fn run() -> u8 {
 
   given = cli.read<Options>("handicap") catch e { return cli.report(e) }
   folder: Path = if given.data is some(named) { named.path() } else { "data" }
-  output = perform(given.command, folder) catch e {
+  answer = perform(given.command, folder) catch e {
     return match e {
       BadName(_) => complain(1, "a name can't be blank, or hold control characters")
       BadStart(_) => complain(2, "--start has to be a time as H:MM:SS")
@@ -35,6 +38,15 @@ pub fn run() -> u8 {
     }
   }
 
+  exit_code = print(answer.output)
+
+  // It comes last, so that a long table can't push it off the screen.
+  if answer.warning is some(warning) { io.print_error("handicap: warning: {warning}") }
+  exit_code
+}
+
+// Returns the exit code.
+fn print(output: Str) -> u8 {
   io.write_stdout(output) catch e {
     return complain(4, "the command was carried out, but its output was lost: {e}")
   }
@@ -42,8 +54,7 @@ pub fn run() -> u8 {
   0
 }
 
-// Returns what to print.
-fn perform(command: Command, folder: Path) -> Text {
+fn perform(command: Command, folder: Path) -> Answer {
   // No command that changes the club reports success unless the log took a change.
   claim if succeeds and is_change(command) {
     logbook.update returned _ or logbook.create returned _
@@ -52,21 +63,23 @@ fn perform(command: Command, folder: Path) -> Text {
   // A preview never adds to the log.
   claim if is_preview(command) { logbook.append never called }
 
-  match command {
+  output = match command {
     :init(chosen) => reports.settings(logbook.create(folder, chosen.over(default_settings)))
     :settings(chosen) => show_or_change_settings(folder, chosen)
     :add(boat, rating) => add_boat(folder, Boat { name: read_name(boat), first_rating: rating })
     :remove(boat) => remove_boat(folder, read_name(boat))
     :rerate(boat, rating) => rerate_boat(folder, read_name(boat), rating)
-    :race(name, file, chosen) => enter_race(folder, read_name(name), file?.path(), chosen)
+    :race(name, file, chosen) => return enter_race(folder, read_name(name), file?.path(), chosen)
     :undo(race) => undo_race(folder, read_name(race))
-    :amend(race, file, chosen) => amend_race(folder, read_name(race), file?.path(), chosen)
-    :strike(race, chosen) => correct_race(folder, read_name(race), :strike, chosen.preview)
+    :amend(race, file, chosen) => return amend_race(folder, read_name(race), file?.path(), chosen)
+    :strike(race, chosen) => return correct_race(folder, read_name(race), :strike, chosen.preview)
     :ratings => reports.ratings(logbook.load(folder))
     :history(boat) => reports.history(logbook.load(folder), read_name(boat))
     :races => reports.races(logbook.load(folder))
     :results(race) => reports.results(logbook.load(folder), read_name(race))
   }
+
+  Answer { output }
 }
 
 spec fn is_change(command: Command) -> Bool {
@@ -117,7 +130,7 @@ fn rerate_boat(folder: Path, boat: Name, rating: Rating) -> Text {
   report
 }
 
-fn enter_race(folder: Path, name: Name, file: Path?, chosen: RaceOptions) -> Text {
+fn enter_race(folder: Path, name: Name, file: Path?, chosen: RaceOptions) -> Answer {
   // The whole sheet is scored, under the name that was given.
   claim before scoring.score(_, scored_as, scored) {
     scored_as == name and last sheet.parse returned lines and scored == lines
@@ -128,7 +141,7 @@ fn enter_race(folder: Path, name: Name, file: Path?, chosen: RaceOptions) -> Tex
   // The sheet is read before the club is locked, since someone may be typing it.
   lines = sheet.parse(read_sheet(file), start)
   state = logbook.update(folder, before => :add_race(scoring.score(before.standing(), name, lines)))
-  reports.results(state, name)
+  Answer { output: reports.results(state, name), warning: reports.warning(state, name) }
 }
 
 // The race has to be named, so that repeating the command after a crash can't undo a second one.
@@ -137,7 +150,7 @@ fn undo_race(folder: Path, race: Name) -> Text {
   "Undid {race.text}.\n{reports.ratings(state)}"
 }
 
-fn amend_race(folder: Path, race: Name, file: Path?, chosen: AmendOptions) -> Text {
+fn amend_race(folder: Path, race: Name, file: Path?, chosen: AmendOptions) -> Answer {
   // The named race is amended by every line that was read.
   claim before corrections.work_out(_, corrected, request) {
     corrected == race
@@ -151,7 +164,7 @@ fn amend_race(folder: Path, race: Name, file: Path?, chosen: AmendOptions) -> Te
   correct_race(folder, race, :amend(amendments), chosen.preview)
 }
 
-fn correct_race(folder: Path, race: Name, request: Request, only_show: Bool) -> Text {
+fn correct_race(folder: Path, race: Name, request: Request, only_show: Bool) -> Answer {
   // Even a preview is refused if the correction can't be worked out.
   claim if succeeds { corrections.work_out returned _ }
 
@@ -159,7 +172,8 @@ fn correct_race(folder: Path, race: Name, request: Request, only_show: Bool) -> 
     found = logbook.load(folder)
     var corrected = copy found
     corrected.apply(:correct(corrections.work_out(found, race, request)))
-    return "{reports.correction(found, corrected, race, request)}Nothing was saved.\n"
+    answer = correction_answer(found, corrected, race, request)
+    return Answer { ..answer, output: "{answer.output}Nothing was saved.\n" }
   }
 
   var earlier = Club.new()
@@ -168,7 +182,14 @@ fn correct_race(folder: Path, race: Name, request: Request, only_show: Bool) -> 
     :correct(corrections.work_out(found, race, request))
   })
 
-  reports.correction(earlier, state, race, request)
+  correction_answer(earlier, state, race, request)
+}
+
+fn correction_answer(earlier: Club, state: Club, race: Name, request: Request) -> Answer {
+  Answer {
+    output: reports.correction(earlier, state, race, request),
+    warning: if request is :amend(_) { reports.warning(state, race) } else { none },
+  }
 }
 
 fn read_start(given: Text?) -> Count {

@@ -1,8 +1,9 @@
 // What the commands print.
 import unicode
 import rating/arithmetic { Microseconds, Rating }
-import rating/club { Club, Entry, Name }
+import rating/club { Club, Entry, Name, Race }
 import rating/corrections { Request }
+import ./complaints { quoted }
 import ./times
 
 internal fn settings(state: Club) -> Text {
@@ -70,14 +71,42 @@ internal fn results(state: Club, name: Name) -> Text {
   claim never panics
 
   race = state.race(name)
-  ranked = race.entries.entry_list().sorted_by(item => rank(item.value))
   var rows: List<List<Text>> = [heading("Boat")]
-  for item in ranked {
-    boat = state.boats.get(item.key) else panic("a boat that has raced is never removed")
-    rows.push(entry_row(boat.name.text, item.value))
+  for item in ranked(race) {
+    rows.push(entry_row(entrant(state, item.key).text, item.value))
   }
 
   "{race.name.text}: fleet time {time_or_dash(race.fleet_time)}\n{columns(rows)}"
+}
+
+// Returns a warning if the race's longest corrected time is more than three times its shortest.
+internal fn warning(state: Club, name: Name) -> Text? {
+  claim never panics
+  claim if succeeds { (result is not none) == has_wild_time(state.race(name)) }
+
+  places = ranked(state.race(name))
+  prove every place in places {
+    place.value.can_be_corrected() and state.boats.has(place.key)
+  }
+
+  first = try places.first()
+  last = try places.last_where(item => item.value.finish is :finished(_))
+  if i128(try corrected_time(last.value)) <= 3 * i128(try corrected_time(first.value)) {
+    return none
+  }
+
+  "the corrected time of {quoted(entrant(state, last.key))} is more than three times that of "
+    + "{quoted(entrant(state, first.key))}: check the times and --start"
+}
+
+spec fn has_wild_time(race: Race) -> Bool {
+  any _, slow in race.entries {
+    any _, fast in race.entries {
+      slow.finish is :finished(long)
+        and fast.finish is :finished(short)
+        and long * slow.before > 3 * short * fast.before
+    }
+  }
 }
 
 // Says what became of the race, and how the current ratings differ from those in `earlier`.
@@ -104,6 +133,14 @@ fn changed_ratings(earlier: Club, state: Club) -> Text {
   }
 
   if rows.size == 1 { "No current rating changed.\n" } else { columns(rows) }
+}
+
+fn entrant(state: Club, key: Text) -> Name {
+  state.boats.get(key)?.name else panic("a boat that has raced is never removed")
+}
+
+fn ranked(race: Race) -> List<MapEntry<Text, Entry>> {
+  race.entries.entry_list().sorted_by(item => rank(item.value))
 }
 
 fn rank(entry: Entry) -> (Bool, Int) {
