@@ -191,8 +191,10 @@ test "an undone race leaves no mark on the ratings, or on later races" with scen
 test "only the latest race can be undone" with scenarios {
   with_fleet(() => {
     race_weeks(2)
-    expect run_command("undo 'Week 1'")
-      == refused(`later races were scored after "Week 1": undo those first, starting with "Week 2"`)
+    expect run_command("undo 'Week 1'") == refused(
+      `later races were scored after "Week 1", up to "Week 2": use amend to mend its times, or `
+        + "strike to remove it for good"
+    )
   })
 }
 
@@ -458,7 +460,8 @@ test "a race that a rerating follows can't be undone, but can be struck" with sc
     _ = output("race 'Week 2'", second_sheet)
     expect output("undo 'Week 2'") == "Undid Week 2.\nBoat   Rating\nAuk    950000\nTern  1120000\n"
     expect run_command("undo 'week 1'") == refused(
-      `"Auk" was rerated after "Week 1": use strike, which removes the race and keeps the rerating`
+      `"Auk" was rerated after "Week 1": use amend to mend its times, or strike to remove it for `
+        + "good. A race that's entered again comes after the rerating"
     )
 
     _ = output("strike 'Week 1'")
@@ -472,6 +475,21 @@ fn with_auk_and_tern(settings: Str, scene: fn()) {
   on_new_machine(() => {
     for command in ["init {settings}", "add Auk 900000", "add Tern 1100000"] { _ = output(command) }
     scene()
+  })
+}
+
+test "undo's advice after a rerating mends a time, and leaves the rerating standing"
+    with scenarios {
+  with_auk_and_tern("--trim 0", () => {
+    _ = output("race W1", "Auk,1:51:00\nTern,0:55:00\n")
+    _ = output("rerate Auk 1050000")
+    expect run_command("undo W1") == refused(
+      `"Auk" was rerated after "W1": use amend to mend its times, or strike to remove it for good. `
+        + "A race that's entered again comes after the rerating"
+    )
+
+    _ = output("amend W1", uneven_sheet)
+    expect output("ratings") == "Boat   Rating\nAuk   1050000\nTern  1120000\n"
   })
 }
 
