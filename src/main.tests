@@ -1015,14 +1015,29 @@ fn race_both(edit events: List<Event>, outings: [Outing], rules: ModelRules) {
   events.push(:raced(ModelRace { name: "r{number}", rules, sheet }))
 }
 
-// An undo has to put every rating back, or else be refused.
+// Whatever stops an undo, the secretary is offered both ways on that need no sheet typed again.
+fn refused_undo(race: Str) -> Text {
+  refusal = run_command("undo {race}")
+  expect refusal.exit_code == 1
+  expect refusal.stderr.contains("use amend to mend its times, or strike to remove it for good")
+  refusal.stderr
+}
+
+// An undo has to be of the latest race, and put every rating back, or else be refused.
 fn undo_both(edit events: List<Event>) {
   (at, latest) = pick_race(events, -1) else return
+  for event in events[..at] {
+    if event is :raced(earlier) { _ = refused_undo(earlier.name) }
+  }
+
   var left = copy events
   _ = left.remove(at)
-  is_refused = ratings_after(left) != ratings_after(events[..at])
-  expect run_command("undo {latest.name}").exit_code == if is_refused { 1 } else { 0 }
-  if not is_refused { events = left }
+  if ratings_after(left) == ratings_after(events[..at]) {
+    _ = output("undo {latest.name}")
+    events = left
+  } else {
+    expect refused_undo(latest.name).contains("entered again comes after the rerating")
+  }
 }
 
 fn rerate_both(edit events: List<Event>, boat: Int, given: Int?) {
