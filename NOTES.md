@@ -1,10 +1,7 @@
 # Notes
 
 ## Open questions
-- **What should `undo` do if a boat has been rerated since the race?** The ticket for `rerate` doesn't
-  say, and undo can't both put every rating back (rule 4) and leave the committee's number standing.
-  For now it's refused, and points to `strike`, which removes the race and keeps the rerating. To let
-  it go ahead, either rule 4 has to leave out rerated boats, or undo has to discard the rerating.
+None.
 
 ## What must always hold
 1. No race moves my rating by more than that race's cap, up or down, even once it has been scored

@@ -57,7 +57,8 @@ races adjust it from there, but its window starts afresh: like a new boat, it ke
 it has more ratios than twice the trim. `history` shows each rerating as a `(rerated)` row.
 
 A rerating keeps its number and its place when races are amended or struck. `undo` has to put every
-rating back, so it's refused if a rerating since the race would prevent that. Use `strike` instead.
+rating back, so it's refused if a rerating since the race would prevent that. Use `amend` to mend
+its times, or `strike` to remove it for good. A race that's entered again comes after the rerating.
 
 It works on records that earlier versions saved, but those can't open one that has had a rerating.
 

@@ -5,6 +5,8 @@ import storage/logbook
 internal data BadName {}
 internal data BadStart {}
 
+const instead_of_undo = "use amend to mend its times, or strike to remove it for good"
+
 internal fn of_refusal(refusal: Refusal) -> Text {
   match refusal {
     :window_too_small(settings) =>
@@ -14,8 +16,11 @@ internal fn of_refusal(refusal: Refusal) -> Text {
     :boat_has_raced(boat) => "{quoted(boat)} has raced, so it stays in the record"
     :race_exists(race) => "the race {quoted(race)} has already been entered"
     :unknown_race(race) => "there's no race called {quoted(race)}"
-    :not_latest_race(asked, latest) => "later races were scored after {quoted(asked)}: undo those first, starting with {quoted(latest)}"
-    :rerated_since(race, boat) => "{quoted(boat)} was rerated after {quoted(race)}: use strike, which removes the race and keeps the rerating"
+    :not_latest_race(asked, latest) =>
+      "later races were scored after {quoted(asked)}, up to {quoted(latest)}: {instead_of_undo}"
+    :rerated_since(race, boat) =>
+      "{quoted(boat)} was rerated after {quoted(race)}: {instead_of_undo}. "
+        + "A race that's entered again comes after the rerating"
     :no_boats_left(race) =>
       "that would leave {quoted(race)} with no boats: use strike to remove the race"
     :breaks_the_rules(race) => "the adjustments in {quoted(race)} break the club's rules"
