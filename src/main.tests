@@ -780,6 +780,14 @@ test "commands that both have to mend a cut log take turns" with scenarios {
   after_a_cut(() => check_concurrent("race W2 sheet.csv", other, reads: ["races"]))
 }
 
+test "a report reads a club that has lost only its smaller file" with scenarios {
+  on_race_night(() => {
+    ratings = output("ratings")
+    remove_file(log_files_by_size()[0])
+    expect run_command("ratings") == CommandResult { stdout: ratings }
+  })
+}
+
 test "a race entered beside another command acts as if one ran after the other" with scenarios {
   set_time_limit(120s)
   other = each(

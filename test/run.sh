@@ -37,6 +37,21 @@ sheet 0 > sheet.csv
 if cmp -s before after; then fail "the race moved no rating"; fi
 "$PROGRAM" undo last > out
 
+# Read-only media can't be synced, and a report doesn't mind. It does mind a failing disk.
+if strace -o trace true 2> err; then
+  ratings_with() { strace -f -o trace -e "inject=fsync:error=$1" "$PROGRAM" ratings > out 2> err; }
+  for error in EINVAL EROFS; do
+    ratings_with "$error" || fail "ratings exited with $? after $error"
+    cmp out before
+    [ ! -s err ] || fail "ratings complained after $error: $(cat err)"
+  done
+  code=0
+  ratings_with EIO || code=$?
+  [ "$code" = 3 ] || fail "ratings exited with $code after EIO"
+else
+  echo "strace doesn't work here, so only the simulated disk tries read-only media"
+fi
+
 # A warning that can't be written changes nothing else.
 printf 'b1,1:00:00\nb2,55:00:00\n' > wild.csv
 "$PROGRAM" race wild wild.csv > warned 2> err
