@@ -1,5 +1,5 @@
 import file_details
-import system { FakeDisk }
+import system { FakeDisk, FsError }
 import rating/club { Boat, Entry, Name, Race, Refusal, default_settings }
 
 with Fs, Disk, FileInfo, FileControl = FakeDisk.new()
@@ -135,13 +135,13 @@ test "a log that has lost one of its files is reported as damage, and not as no 
   _ = create("club", default_settings)
   io.remove("club/club.0")
   expect load("club") fails Problem.unreadable(_)
+  expect not io.exists("club/club.0")
   expect create("club", default_settings) fails Problem.unreadable(_)
 }
 
-test "a log that has lost only its spare file is reported, and mended by the next change" {
+test "a log that has lost only its spare file is still a club, and is mended by the next change" {
   _ = create("club", default_settings)
   io.remove("club/club.1")
-  expect load("club") fails Problem.unreadable(_)
   expect create("club", default_settings) fails Problem.club_exists
   saved = save(add_auk())
   expect load("club") == saved
@@ -176,6 +176,22 @@ test "a read-only copy of a sound club can be read" {
   file_details.chmod("club", 0o500)
   expect load("club") == saved
   expect save(race_to(900_400)) fails Problem.unreadable(_)
+}
+
+test "a report is refused for a failed sync, unless the disk can't be synced at all" {
+  _ = create("club", default_settings)
+  saved = save(add_auk())
+  answers: List<FsError?> = [none, :invalid, :read_only, :other, :full, :denied, :unsupported]
+  by_file = [answers[each(0..answers.size)], answers[each(0..answers.size)]]
+  for answer in by_file {
+    Disk.sync_yielding.answer_next(if answer is some(reason) { :failed(reason) } else { :done })
+  }
+
+  if by_file.all(answer => answer is none | some(:invalid) | some(:read_only)) {
+    expect load("club") == saved
+  } else {
+    expect load("club") fails Problem.unreadable(_)
+  }
 }
 
 test "a race that was shown after a kill survives a power loss" {
@@ -459,6 +475,23 @@ test "wherever a log is cut, and however often it had moved, it goes on from its
       Fs.files = sound
       check_cut(size, ruin, is_writing)
     }
+  }
+}
+
+test "after any run of mishaps, a report finds the club whatever is left of its spare file" (
+  turns: List<Turn>,
+  spare_size: u8?,
+) {
+  with Fs, Disk, FileInfo, FileControl = play(turns) {
+    saved = enter_race()
+    spare = if larger_file() == "club/club.0" { "club/club.1" } else { "club/club.0" }
+    if spare_size is some(size) {
+      Fs.files[spare].truncate(Int(size) % 64)
+    } else {
+      _ = Fs.files.swap_remove(spare)
+    }
+
+    expect load("club") == saved
   }
 }
 
