@@ -76,8 +76,9 @@ None.
 - A preview opens the club as a report does, so it works on a read-only copy, and can't foresee that
   the disk would refuse the save.
 - If club.count can't be updated, the change still stands, with a warning. The next run mends it.
-- A report only needs to read the folder, unless club.count is missing or behind, as after a crash.
-  Then it recovers the log first, and is refused if the folder is read-only or there's no room.
+- A report only needs to read the folder, even on media that can't be synced, such as a CD. But if
+  club.count is missing or behind, as after a crash, or the smaller of club.0 and club.1 is missing,
+  it recovers the log first, and is refused if the folder is read-only or there's no room.
 - A cut that leaves no whole change leaves no club, once club.count is removed. `init` starts one.
 - Going on after a cut can take room for two more copies of the log. The work is done in the folder
   club.mending, which may be removed if a crash or a full disk leaves it behind.

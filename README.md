@@ -169,6 +169,8 @@ Only tested:
 - Surviving a kill, a power loss or a failing disk at each file operation, and that nothing that was
   reported or shown is lost, even through several such faults.
 - Noticing a log that's damaged or has lost its end, and commands that run at the same time.
+- That reports work on read-only media, or without the smaller of the log's two files. The media are
+  imitated by making syncs fail.
 - That a log that's cut at any byte goes on with just its whole changes, even if that's interrupted.
 
 ## The code

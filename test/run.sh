@@ -43,7 +43,8 @@ if strace -o trace true 2> err; then
   for error in EINVAL EROFS; do
     ratings_with "$error" || fail "ratings exited with $? after $error"
     cmp out before
-    [ ! -s err ] || fail "ratings complained after $error: $(cat err)"
+    # A development build's runtime notes the failed calls itself.
+    if grep -Ev '^Disk\.(sync_yielding|close) failed: ' err; then fail "ratings complained"; fi
   done
   code=0
   ratings_with EIO || code=$?

@@ -76,21 +76,41 @@ pub fn load(folder: Path) -> Club {
 // might still take away. Syncing it wouldn't do, since a sync can succeed without saving what an
 // earlier one dropped.
 fn read_if_all_counted(folder: Path) -> Club? {
-  claim never uses files except [files.read, lock, io.sync_all]
+  claim never uses files except [files.read, lock, io.File.sync, io.File.close]
 
   _lock = lock_existing(folder, shared: true)
   var replay = Replay {}
   wal.read(folder, log_name, record => replay.add(record)) catch e {
-    if may_salvage(folder, e) { return none }
+    if may_salvage(folder, e) or lacks_only_spare(folder, e) { return none }
     fail unreadable(folder, e)
   }
 
   if uncounted_changes(folder, replay) > 0 { return none }
 
   // A save that failed may have removed its record without a sync. Once missed, it mustn't return.
-  io.sync_all(log_files.paths(folder)) catch e { fail Problem.unreadable("{e}") }
+  for file in log_files.paths(folder) {
+    sync_unless_read_only(file) catch e { fail Problem.unreadable("{e}") }
+  }
+
   replay.finish()
 }
+
+// Read-only media, such as a CD, refuse a sync, and have nothing that's waiting for one.
+fn sync_unless_read_only(path: Path) {
+  file = io.open(path)
+  file.sync() catch io.Error { reason: :invalid | :read_only, .. } {
+    // Closing it fails in the same way, which would be logged if it were just dropped.
+    file.close() catch _ {}
+  }
+}
+
+// `wal.read` needs both files, but opening the log makes a new spare.
+fn lacks_only_spare(folder: Path, failure: error.Error) -> Bool {
+  if failure.cause is not :missing { return false }
+  log_files.paths(folder).any(holds_log) catch e { fail Problem.unreadable("{e}") }
+}
+
+fn holds_log(file: Path) -> Bool { has_contents(file) and not log_files.is_spare(io.read(file)) }
 
 // Opening the log for writing is what makes all of it safe.
 fn recover(folder: Path) -> Club {
