@@ -46,6 +46,13 @@ test "a club is started once, in its own folder" with scenarios {
   })
 }
 
+test "starting a club prints nothing on standard error" with scenarios {
+  on_new_machine(() => {
+    expect run_command(each("init", "--data new/club init"))
+      == CommandResult { stdout: "cap 20000, window 5, trim 1\n" }
+  })
+}
+
 test "settings change one at a time, and have to leave something to average" with scenarios {
   with_fleet(() => {
     expect output("settings --window 8") == "cap 20000, window 8, trim 1\n"
