@@ -7,11 +7,18 @@ import server/scenarios {
 
 fn on_new_machine(scene: fn()) { scenarios.run(main, autostart: false, scene) }
 
-// Runs a command that has to succeed, and returns what it printed.
+// Runs a command that has to succeed with nothing to remark on, and returns what it printed.
 fn output(arguments: Str, input: Str = "") -> Text {
   result = run_command(arguments, input: input)
-  expect result.exit_code == 0
+  expect result.exit_code == 0 and result.stderr == ""
   result.stdout
+}
+
+// Returns what the command printed on standard error. It has to succeed.
+fn remarks(arguments: Str, input: Str = "") -> Text {
+  result = run_command(arguments, input: input)
+  expect result.exit_code == 0
+  result.stderr
 }
 
 fn refused(message: Str) -> CommandResult {
@@ -188,7 +195,7 @@ test "an undone race leaves no mark on the ratings, or on later races" with scen
     expect output("undo Cup") == "Undid Cup.\n{first_ratings}"
     expect run_command("undo Cup") == refused(`there's no race called "Cup"`)
 
-    _ = output("race Cup", "Auk,9:00:00\nTern,0:01:00")
+    expect remarks("race Cup", "Auk,9:00:00\nTern,0:01:00") == warning("Tern", "Auk")
     _ = output("undo Cup")
     expect output("history Auk") == history
     expect output("race Cup", week_sheet) == printed
@@ -548,13 +555,6 @@ test "a clock time without --start, or minutes typed as hours, is saved with a w
   })
 }
 
-// Returns what the command printed on standard error. It has to succeed.
-fn remarks(arguments: Str, input: Str = "") -> Text {
-  result = run_command(arguments, input: input)
-  expect result.exit_code == 0
-  result.stderr
-}
-
 test "exactly three times gets no warning, and a microsecond more does" with scenarios {
   on_new_machine(() => {
     for command in ["init", "add a 1000000", "add b 3000000", "add c 3000001"] {
@@ -758,7 +758,8 @@ test "removing the count goes on with the races that are whole in a log that was
     }
 
     remove_file("data/club.count")
-    expect output("races") == whole
+    shown = run_command("races")
+    expect shown.exit_code == 0 and shown.stdout == whole
     _ = output("race W16", uneven_sheet)
     expect output("races").lines().size == 17
   })
@@ -772,6 +773,13 @@ fn after_a_cut(scene: fn()) {
     cut_log(350)
     remove_file("data/club.count")
     scene()
+  })
+}
+
+test "mending a cut log says how much was kept, and nothing else" with scenarios {
+  after_a_cut(() => {
+    expect remarks("races")
+      == "handicap: the log had lost its end. Changes that were whole, and kept: 4\n"
   })
 }
 
@@ -1134,12 +1142,15 @@ test "a corrected record reads just like one whose sheets were right all along" 
   on_new_machine(() => {
     events = follow(opening() + steps)
     start_model_club("right")
-    for event in events {
+    for at, event in events {
       match event {
         :raced(race) => {
           set_rules("right", race.rules)
-          expect output("--data right race {race.name}", sheet_text(race.sheet))
-            == output("results {race.name}")
+          expect run_command("--data right race {race.name}", input: sheet_text(race.sheet))
+            == CommandResult {
+              stdout: output("results {race.name}"),
+              stderr: model_warning(events[..at], race.sheet),
+            }
         }
         :rerated(boat, rating) => _ = output("--data right rerate b{boat} {rating}")
       }
