@@ -30,7 +30,7 @@ pub fn create(folder: Path, settings: Settings) -> Club {
   var replay = Replay {}
   var log = open(folder, edit replay)
   if replay.changes > 0 { fail Problem.club_exists }
-  append(edit log, :configure(settings))
+  with Log = log_files.StartingALog {} { append(edit log, :configure(settings)) }
   tally.write(folder, 1)
   state
 }

@@ -69,7 +69,9 @@ internal fn write_log(scratch: Path, records: [List<u8>]) {
 
   lay_out(scratch, log_files.names[0], [])
   var log = wal.open_blocking(scratch, log_name, _ => false)
-  for record in records { log.append(record) }
+  with Log = log_files.StartingALog {} {
+    for record in records { log.append(record) }
+  }
 }
 
 // Leaves just that one file in the scratch folder.
