@@ -57,7 +57,7 @@ fn records_in(contents: [u8], name: Str, scratch: Path) -> List<List<u8>>? {
   records
 }
 
-internal fn write_log(scratch: Path, records: [List<u8>]) {
+fn write_log(scratch: Path, records: [List<u8>]) {
   // It logs each of the records once, in order, and nothing else.
   claim before wal.BlockingLog.append(_, record) {
     records.get(wal.BlockingLog.append.calls.size) is some(next) and record == next
