@@ -140,8 +140,8 @@ Keeping the record:
 - No two races have the same name, and a name is free again once its race is undone or struck.
 - A new change is only logged if the club, as just read from the log, accepts it. A race or a
   correction is worked out against that same club, and logged unaltered.
-- A cut log is only replaced once the changes that were found whole in it, and no others, have been
-  written to a new one, in order. Finding them, and putting the new log in place, are only tested.
+- If a cut log has to be written afresh, the new one is given the changes that were found whole, in
+  order, and no others. Finding them, and putting the new log in place, are only tested.
 - A command that changes the club exits with 0 or 4 only if the log took a change, and never if the
   change was refused or its save failed.
 - A logged change decodes to what was written. Reading it back applies just that change, once, or

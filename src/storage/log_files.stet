@@ -20,8 +20,8 @@ internal fn whole_lines(contents: [u8]) -> Size {
   lines.split('\n').filter(line => not line.is_empty()).size
 }
 
-// At a new log's first record, server/wal logs that the log "wasn't in" its folder. That reads as
-// an error, so this leaves it out where a new log is what's wanted.
+// At a new log's first record, server/wal logs that the log wasn't there, "so a new empty one was
+// created". That reads as an error, so this leaves it out where a new log is what's wanted.
 internal data StartingALog {}
 
 pub StartingALog is Log {

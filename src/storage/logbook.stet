@@ -65,7 +65,8 @@ pub fn update<E>(folder: Path, decide: fn(Club) -> Change fails E) -> Club {
   state
 }
 
-// Rebuilds the club. It only changes its files if it has to recover them after a crash.
+// Rebuilds the club. It only changes its files if it has to recover them, as after a crash or a
+// cut.
 pub fn load(folder: Path) -> Club {
   claim never uses wal.BlockingLog.append except [salvage.write_log]
 
