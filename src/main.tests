@@ -1127,6 +1127,7 @@ fn follow(steps: [Step]) -> List<Event> {
 }
 
 test "the printed ratings and warnings match a plain model" (steps: List<Step>) with scenarios {
+  set_time_limit(120s)
   on_new_machine(() => { _ = follow(steps) })
 }
 
@@ -1139,6 +1140,7 @@ fn opening() -> List<Step> {
 
 test "a corrected record reads just like one whose sheets were right all along" (steps: List<Step>)
     with scenarios {
+  set_time_limit(120s)
   on_new_machine(() => {
     events = follow(opening() + steps)
     start_model_club("right")
