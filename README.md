@@ -25,6 +25,7 @@ The third race prints:
     Tern  0:55:00    1:00:30   983471   983471  1100000  -18182  1081818
 
 A sheet is CSV with no header. Its times are elapsed times, or clock times if you give `--start`.
+DNF is the only result without a time, so leave a boat that didn't start off the sheet.
 `handicap --help` lists the other commands: `settings`, `remove`, `races` and `results`.
 
 If a race's longest corrected time is more than three times its shortest, `race` and `amend` print a
@@ -55,6 +56,7 @@ They work on races that earlier versions saved, but those versions can't open a 
 `rerate BOAT RATING` makes that the boat's current rating, however far it is from the old one. Later
 races adjust it from there, but its window starts afresh: like a new boat, it keeps its rating until
 it has more ratios than twice the trim. `history` shows each rerating as a `(rerated)` row.
+A rerating can't be taken back, so if you make a mistake, rerate the boat again.
 
 A rerating keeps its number and its place when races are amended or struck. `undo` has to put every
 rating back, so it's refused if a rerating since the race would prevent that. Use `amend` to mend
@@ -79,12 +81,16 @@ read or saved, and 4 if the command was carried out but its output was lost.
 Ratings, ratios and the cap are integers in parts per million, so 900000 is 0.9.
 
 1. A boat's corrected time is its elapsed time × its rating, so faster boats have higher ratings.
-2. Its ratio is the finishers' median corrected time ÷ its own.
+2. Its ratio is the finishers' median corrected time ÷ its own. The median is used so that one
+   broken mast doesn't move the other boats' ratios.
 3. Its latest `window` ratios since it was last rerated are taken, each restated at its current
-   rating. The `trim` highest and the `trim` lowest are dropped, and the rest are averaged.
-4. Its rating is multiplied by that mean, but moves by no more than `cap`.
+   rating, as ratio × rating then ÷ rating now. Otherwise one good result would be paid for again in
+   every race that it stays recent. The `trim` highest and the `trim` lowest are dropped, and the
+   rest are averaged. Until the boat has more ratios than twice the trim, its rating stays as it is.
+4. Its rating is multiplied by that mean, but moves by no more than `cap`. The cap is an amount and
+   not a share, so 20000 lets 900000 move to anywhere from 880000 to 920000.
 
-NOTES.md gives the reasons for these choices. They have two limits:
+This method has two limits:
 - **Races with two finishers count,** and the median of two is their mean, so one boat's broken mast
   inflates the other's ratio. A steady boat that meets that twice within its window can gain the
   full cap for four races, on the default settings.
