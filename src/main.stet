@@ -6,6 +6,7 @@ import command/commands
 import rating/corrections
 import rating/scoring
 import storage/logbook
+import storage/replay
 
 // No command writes or syncs a file, except through the logbook.
 claim never uses files except [files.read, logbook.create, logbook.update, logbook.load]
@@ -20,7 +21,7 @@ claim before logbook.append(_, change) {
 // It's scored against the club that was just replayed from the log.
 claim before logbook.append(_, change) {
   if change is :add_race(_) {
-    last logbook.Replay.finish returned replayed
+    last replay.Replay.finish returned replayed
       and last scoring.score(standing, _, _) returned _
       and identical(standing, replayed.standing())
   }
@@ -34,7 +35,7 @@ claim before logbook.append(_, change) {
 }
 
 claim before corrections.work_out(club, _, _) {
-  last logbook.Replay.finish returned replayed and identical(club, replayed)
+  last replay.Replay.finish returned replayed and identical(club, replayed)
 }
 
 fn main() -> u8 { commands.run() }

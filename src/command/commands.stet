@@ -9,6 +9,7 @@ import rating/club { Boat, Club, Name, Refusal, default_settings }
 import rating/corrections { Request }
 import rating/scoring { ListedTwice }
 import storage/logbook
+import storage/problems { Problem }
 import ./complaints { BadName, BadStart }
 import ./options { AmendOptions, Command, Options, RaceOptions, SettingOptions }
 import ./reports
@@ -33,8 +34,7 @@ pub fn run() -> u8 {
       ListedTwice(twice) => complain(1, "{complaints.quoted(twice.boat)} is on the sheet twice")
       Overflow(_) => complain(1, "a time or a rating is too large to work with")
       Refusal(refusal) => complain(1, complaints.of_refusal(refusal))
-      logbook.Problem(problem) =>
-        complain(complaints.exit_code(problem), complaints.of_log(problem))
+      Problem(problem) => complain(complaints.exit_code(problem), complaints.of_log(problem))
     }
   }
 

@@ -1,6 +1,6 @@
 // The wording of failures.
 import rating/club { Name, Refusal }
-import storage/logbook
+import storage/problems { Problem }
 
 internal data BadName {}
 internal data BadStart {}
@@ -27,7 +27,7 @@ internal fn of_refusal(refusal: Refusal) -> Text {
   }
 }
 
-internal fn of_log(problem: logbook.Problem) -> Text {
+internal fn of_log(problem: Problem) -> Text {
   match problem {
     :no_club =>
       "there's no club in that folder: start one with init, or name its folder with --data"
@@ -38,7 +38,7 @@ internal fn of_log(problem: logbook.Problem) -> Text {
   }
 }
 
-internal fn exit_code(problem: logbook.Problem) -> u8 {
+internal fn exit_code(problem: Problem) -> u8 {
   match problem {
     :no_club | :club_exists => 1
     :unreadable(_) | :not_saved(_) | :maybe_saved(_) => 3

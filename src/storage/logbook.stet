@@ -10,11 +10,13 @@ import io
 import rating/arithmetic { Count }
 import rating/club { Change, Club, Settings }
 import server/wal
+import ./locks
 import ./log_files { log_name }
+import ./new_log { StartingALog }
+import ./problems { Problem }
+import ./replay { Replay }
 import ./salvage
-import ./tally
-
-pub type Problem = no_club | club_exists | unreadable(Text) | not_saved(Text) | maybe_saved(Text)
+import ./count
 
 // Starts a club, and makes the folder if it's missing.
 pub fn create(folder: Path, settings: Settings) -> Club {
@@ -26,12 +28,12 @@ pub fn create(folder: Path, settings: Settings) -> Club {
   state.apply(:configure(settings))
 
   io.make_folders(folder) catch e { fail Problem.not_saved("{e}") }
-  _lock = lock(folder, shared: false)
-  var replay = Replay {}
+  _lock = locks.lock(folder, shared: false)
+  var replay = Replay.new()
   var log = open(folder, edit replay)
   if replay.changes > 0 { fail Problem.club_exists }
-  with Log = log_files.StartingALog {} { append(edit log, :configure(settings)) }
-  tally.write(folder, 1)
+  with Log = StartingALog {} { append(edit log, :configure(settings)) }
+  count.write(folder, 1)
   state
 }
 
@@ -53,15 +55,15 @@ pub fn update<E>(folder: Path, decide: fn(Club) -> Change fails E) -> Club {
     every Replay.finish(_) returned replayed { identical(judge, replayed) }
   }
 
-  _lock = lock_existing(folder, shared: false)
-  var replay = Replay {}
+  _lock = locks.lock_existing(folder, shared: false)
+  var replay = Replay.new()
   var log = open(folder, edit replay)
   replayed = replay.changes
   var state = replay.finish()
   change = decide(state)
   state.apply(copy change)
   append(edit log, change)
-  tally.write(folder, replayed + 1)
+  count.write(folder, replayed + 1)
   state
 }
 
@@ -77,20 +79,20 @@ pub fn load(folder: Path) -> Club {
 // might still take away. Syncing it wouldn't do, since a sync can succeed without saving what an
 // earlier one dropped.
 fn read_if_all_counted(folder: Path) -> Club? {
-  claim never uses files except [files.read, lock, io.File.sync, io.File.close]
+  claim never uses files except [files.read, locks.lock, io.File.sync, io.File.close]
 
-  _lock = lock_existing(folder, shared: true)
-  var replay = Replay {}
+  _lock = locks.lock_existing(folder, shared: true)
+  var replay = Replay.new()
   wal.read(folder, log_name, record => replay.add(record)) catch e {
     if may_salvage(folder, e) or lacks_only_spare(folder, e) { return none }
-    fail unreadable(folder, e)
+    fail problems.of_log(folder, e)
   }
 
   if uncounted_changes(folder, replay) > 0 { return none }
 
   // A save that failed may have removed its record without a sync. Once missed, it mustn't return.
   for file in log_files.paths(folder) {
-    sync_unless_read_only(file) catch e { fail Problem.unreadable("{e}") }
+    sync_unless_read_only(file) catch e { fail problems.of_file(e) }
   }
 
   replay.finish()
@@ -108,99 +110,46 @@ fn sync_unless_read_only(path: Path) {
 // `wal.read` needs both files, but opening the log makes a new spare.
 fn lacks_only_spare(folder: Path, failure: error.Error) -> Bool {
   if failure.cause is not :missing { return false }
-  log_files.paths(folder).any(holds_log) catch e { fail Problem.unreadable("{e}") }
+  log_files.paths(folder).any(log_files.holds_log) catch e { fail problems.of_file(e) }
 }
-
-fn holds_log(file: Path) -> Bool { has_contents(file) and not log_files.is_spare(io.read(file)) }
 
 // Opening the log for writing is what makes all of it safe.
 fn recover(folder: Path) -> Club {
-  _lock = lock_existing(folder, shared: false)
-  var replay = Replay {}
+  _lock = locks.lock_existing(folder, shared: false)
+  var replay = Replay.new()
   _ = open(folder, edit replay) catch Problem.not_saved(reason) { fail Problem.unreadable(reason) }
   replay.finish()
 }
 
-// A log with no records is what's left if a crash interrupts `create`, and isn't a club yet.
-type Replay { state: Club = Club.new(), changes: Size = 0 }
-
-fn Replay.add(edit self, record: [u8]) -> Bool {
-  // A record is never skipped: it's applied as the change that was logged, or it stops the replay.
-  claim result == (Club.apply returned _)
-  claim if any change: Change { bytes.spells(record, change) } { Club.apply called }
-  claim before Club.apply(_, applied) {
-    every change: Change {
-      if bytes.spells(record, change) { bytes.is_copy(applied, change) }
-    }
-  }
-
-  // It's applied once, to the club so far, and the outcome is kept and counted.
-  claim Club.apply.calls.size <= 1
-  claim before Club.apply(state, _) { identical(state, old @state) }
-  claim every Club.apply(state, _) returned _ { identical(state, @state) }
-  claim @changes == old @changes + if result { 1 } else { 0 }
-
-  change = bytes.try_decode<Change>(record) else return false
-  @state.apply(change) catch _ { return false }
-  @changes += 1
-  true
-}
-
-fn Replay.finish(take self) -> Club {
-  if @changes == 0 { fail Problem.no_club }
-  @state
-}
-
-// Returns how many more changes were replayed than the tally has. Fewer means that some are lost.
+// Returns how many more changes were replayed than the count has. Fewer means that some are lost.
 fn uncounted_changes(folder: Path, replay: Replay) -> Count {
-  found = tally.read(folder) catch e { fail Problem.unreadable("{e}") }
-  counted = found else fail Problem.unreadable("its count of changes is damaged. {remedy(folder)}")
-  Count.of(replay.changes - counted) else fail Problem.unreadable(
-    "the log has only {replay.changes} of the {counted} changes that were saved. {remedy(folder)}"
-  )
+  found = count.read(folder) catch e { fail problems.of_file(e) }
+  counted = found else fail problems.damaged_count(folder)
+  Count.of(replay.changes - counted)
+    else fail problems.lost_changes(folder, replay.changes, counted)
 }
-
-fn lock(folder: Path, shared: Bool) -> io.Lock {
-  io.lock("{folder}/", shared: shared) catch e {
-    fail if e.reason is :missing { Problem.no_club } else { Problem.unreadable("{e}") }
-  }
-}
-
-// Opening a log creates it, which a mistyped folder's name mustn't lead to.
-fn lock_existing(folder: Path, shared: Bool) -> io.Lock {
-  held = lock(folder, shared)
-  files = log_files.paths(folder) + [tally.file(folder)]
-  has_log = files.any(has_contents) catch e { fail Problem.unreadable("{e}") }
-
-  if not has_log { fail Problem.no_club }
-  held
-}
-
-fn has_contents(file: Path) -> Bool { io.stat(file) is some(found) and found.size > 0 }
 
 fn open(folder: Path, edit replay: Replay) -> wal.BlockingLog {
   log = wal.open_blocking(folder, log_name, record => replay.add(record)) catch e {
-    if not may_salvage(folder, e) { fail unreadable(folder, e) }
+    if not may_salvage(folder, e) { fail problems.of_log(folder, e) }
     open_salvaged(folder, edit replay)
   }
 
   // Until it's ok, what was replayed might not last, so even a refusal could mislead.
-  if not log.is_ok() {
-    fail Problem.not_saved("there's no room to recover the log after a crash")
-  }
+  if not log.is_ok() { fail problems.no_room_to_recover() }
 
-  if uncounted_changes(folder, replay) > 0 { tally.write(folder, replay.changes) }
+  if uncounted_changes(folder, replay) > 0 { count.write(folder, replay.changes) }
   log
 }
 
 // Removing the count is how the secretary agrees to go on without what the log has lost.
 fn may_salvage(folder: Path, failure: error.Error) -> Bool {
   failure.cause is :damaged
-    and not (io.exists(tally.file(folder)) catch e { fail Problem.unreadable("{e}") })
+    and not (io.exists(count.file(folder)) catch e { fail problems.of_file(e) })
 }
 
 fn open_salvaged(folder: Path, edit replay: Replay) -> wal.BlockingLog {
-  var trial = Replay {}
+  var trial = Replay.new()
   is_mended = salvage.mend(folder, record => trial.add(record)) catch e {
     fail Problem.unreadable(match e {
       io.Error(failure) => "{failure}"
@@ -208,12 +157,10 @@ fn open_salvaged(folder: Path, edit replay: Replay) -> wal.BlockingLog {
     })
   }
 
-  if not is_mended {
-    fail Problem.unreadable("the journal is damaged, and not just at its end. Restore a backup")
-  }
+  if not is_mended { fail problems.damaged_before_the_end() }
 
   Log.line("handicap: the log had lost its end. Changes that were whole, and kept: {trial.changes}")
-  replay = Replay {}
+  replay = Replay.new()
   wal.open_blocking(folder, log_name, record => replay.add(record)) catch e {
     fail Problem.unreadable(e.operator_message())
   }
@@ -232,13 +179,4 @@ fn append(edit log: wal.BlockingLog, change: Change) {
 
 pub proof fn a_change_reads_back(change: Change) {
   claim bytes.try_decode<Change>(bytes.encode(change)) == change
-}
-
-fn unreadable(folder: Path, failure: error.Error) -> Problem {
-  if failure.cause is not :damaged { return :unreadable(failure.operator_message()) }
-  :unreadable("the journal is damaged. {remedy(folder)}, if it has only lost its end")
-}
-
-fn remedy(folder: Path) -> Text {
-  "Restore a backup, or remove {tally.file(folder)} to go on with what the log has"
 }

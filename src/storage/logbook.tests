@@ -128,7 +128,7 @@ test "removing the count accepts a log that's short, and the counting starts aga
   io.remove("club/club.count")
   expect load("club") == saved
   _ = save(race_to(900_500))
-  expect tally.read("club") == 3
+  expect count.read("club") == 3
 }
 
 test "a log that has lost one of its files is reported as damage, and not as no club" {
@@ -166,7 +166,7 @@ test "a club from before there was a count is read, and gets one" {
   _ = create("club", default_settings)
   saved = save(add_auk())
   io.remove("club/club.count")
-  expect load("club") == saved and tally.read("club") == 2
+  expect load("club") == saved and count.read("club") == 2
 }
 
 test "a read-only copy of a sound club can be read" {
@@ -235,7 +235,7 @@ test "on a full disk after a kill, a race that's entered again isn't called a re
         // The kill came as the count was being written.
         expect save(race_to(900_400)) fails Refusal.race_exists(_)
         Disk.restart(0)
-        if tally.read("club") == 2 { expect load("club") fails Problem.unreadable(_) }
+        if count.read("club") == 2 { expect load("club") fails Problem.unreadable(_) }
         Disk.fullness = :not_full
         expect load("club") == saved
       } else {

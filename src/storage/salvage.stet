@@ -7,6 +7,7 @@ import error
 import io
 import server/wal
 import ./log_files { log_name }
+import ./new_log { StartingALog }
 
 // Returns false, and leaves the log as it is, if it has other damage or `replay` refuses a record.
 internal fn mend(folder: Path, replay: fn([u8]) -> Bool) -> Bool {
@@ -69,7 +70,7 @@ fn write_log(scratch: Path, records: [List<u8>]) {
 
   lay_out(scratch, log_files.names[0], [])
   var log = wal.open_blocking(scratch, log_name, _ => false)
-  with Log = log_files.StartingALog {} {
+  with Log = StartingALog {} {
     for record in records { log.append(record) }
   }
 }
