@@ -776,7 +776,7 @@ fn after_a_cut(scene: fn()) {
   })
 }
 
-test "mending a cut log says how much was kept, and nothing else" with scenarios {
+test "salvaging a cut log says how much was kept, and nothing else" with scenarios {
   after_a_cut(() => {
     expect remarks("races")
       == "handicap: the log had lost its end. Changes that were whole, and kept: 4\n"
@@ -789,7 +789,7 @@ test "through a kill, a power loss or a failing disk, a race after a cut is save
   after_a_cut(() => check_all_or_nothing("race W2 sheet.csv", reads: ["races"]))
 }
 
-test "commands that both have to mend a cut log take turns" with scenarios {
+test "commands that both have to salvage a cut log take turns" with scenarios {
   set_time_limit(120s)
   other = each("races", "race W3 sheet.csv")
   after_a_cut(() => check_concurrent("race W2 sheet.csv", other, reads: ["races"]))

@@ -111,7 +111,7 @@ grep -q 'remove cut/club.count' err
 rm cut/club.count
 "$PROGRAM" -d cut history b1 2> err | cmp - halfway
 "$PROGRAM" -d cut race r151 sheet.csv > out
-[ ! -e cut/club.mending ] || fail "mending left its scratch folder behind"
+[ ! -e cut/club.mending ] || fail "salvaging left its scratch folder behind"
 
 # Damage in the middle of the log is reported, and never read as a shorter history.
 for log in data/club.0 data/club.1; do

@@ -1,6 +1,7 @@
 import file_details
 import system { FakeDisk, FsError }
 import rating/club { Boat, Entry, Name, Race, Refusal, default_settings }
+import ./log_files { log_name }
 
 with Fs, Disk, FileInfo, FileControl = FakeDisk.new()
 
@@ -139,7 +140,7 @@ test "a log that has lost one of its files is reported as damage, and not as no 
   expect create("club", default_settings) fails Problem.unreadable(_)
 }
 
-test "a log that has lost only its spare file is still a club, and is mended by the next change" {
+test "a log that has lost only its spare file is still a club, and the next change recovers it" {
   _ = create("club", default_settings)
   io.remove("club/club.1")
   expect create("club", default_settings) fails Problem.club_exists

@@ -6,30 +6,50 @@
 import error
 import io
 import server/wal
+import ./count
 import ./log_files { log_name }
 import ./new_log { StartingALog }
+import ./problems { Problem }
+import ./replay { Replay }
+
+// Says whether server/wal's failure is one to salvage the log from. Removing the count is how the
+// secretary agrees to go on without what the log has lost.
+internal fn is_allowed(folder: Path, failure: error.Error) -> Bool {
+  failure.cause is :damaged and not io.exists(count.file(folder))
+}
+
+// Salvages the log and tells the secretary, or refuses it if it has lost more than its end.
+internal fn keep_whole_changes(folder: Path) {
+  var kept = Replay.new()
+  is_rewritten = rewrite(folder, record => kept.add(record)) catch error.Error(e) {
+    fail Problem.unreadable(e.operator_message())
+  }
+
+  if not is_rewritten { fail problems.damaged_before_the_end() }
+  Log.line("handicap: the log had lost its end. Changes that were whole, and kept: {kept.changes}")
+}
 
 // Returns false, and leaves the log as it is, if it has other damage or `replay` refuses a record.
-internal fn mend(folder: Path, replay: fn([u8]) -> Bool) -> Bool {
+fn rewrite(folder: Path, replay: fn([u8]) -> Bool) -> Bool {
   // The club's files are only replaced once just the records that were found have been written.
   claim before write_log(_, written) { last whole_records returned found and found == written }
   claim before io.copy_file(_, _, _) { write_log returned _ }
 
   scratch: Path = "{folder}/{log_name}.mending"
-  var is_mended = false
+  var is_rewritten = false
   if whole_records(folder, scratch) is some(records) and records.all(record => replay(record)) {
     write_log(scratch, records)
 
     // The new log goes in first, so wherever a crash comes, one of the files has every record.
     for name in log_files.names { io.copy_file("{scratch}/{name}", "{folder}/{name}") }
-    is_mended = true
+    is_rewritten = true
   }
 
   io.remove_tree(scratch)
-  is_mended
+  is_rewritten
 }
 
-// If a move or a mend was interrupted, both files hold the log, and either may have more of it.
+// If a move or a salvage was interrupted, both files hold the log, and either may have more of it.
 fn whole_records(folder: Path, scratch: Path) -> List<List<u8>>? {
   var longest = List<List<u8>>()
   for name in log_files.names {
