@@ -5,8 +5,9 @@ import cli
 import io
 import system
 import rating/arithmetic { Count, Overflow, Rating }
-import rating/club { Boat, Club, Name, Refusal, default_settings }
+import rating/club { Club, Refusal }
 import rating/corrections { Request }
+import rating/record { Boat, Name, default_settings }
 import rating/scoring { ListedTwice }
 import storage/logbook
 import storage/problems { Problem }

@@ -1,5 +1,6 @@
 // The wording of failures.
-import rating/club { Name, Refusal }
+import rating/club { Refusal }
+import rating/record { Name }
 import storage/problems { Problem }
 
 internal data BadName {}

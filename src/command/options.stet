@@ -1,7 +1,7 @@
 // The command line. The comments in these types are its help.
 import cli
 import rating/arithmetic { Cap, Count, Rating }
-import rating/club { Settings }
+import rating/record { Settings }
 
 // Keeps a sailing fleet's handicaps. Ratings, ratios and the cap are in parts per million.
 internal data Options {

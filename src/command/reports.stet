@@ -1,8 +1,9 @@
 // What the commands print.
 import unicode
 import rating/arithmetic { Microseconds, Rating }
-import rating/club { Club, Entry, Name, Race }
+import rating/club { Club }
 import rating/corrections { Request }
+import rating/record { Entry, Name, Race }
 import ./complaints { quoted }
 import ./times
 
@@ -86,7 +87,7 @@ internal fn warning(state: Club, name: Name) -> Text? {
 
   places = ranked(state.race(name))
   prove every place in places {
-    place.value.can_be_corrected() and state.boats.has(place.key)
+    place.value.corrected_time_fits() and state.boats.has(place.key)
   }
 
   first = try places.first()

@@ -2,8 +2,8 @@
 import csv
 import unicode
 import rating/arithmetic { Count, Seconds }
-import rating/club { Finish, Name }
 import rating/corrections { Amendment }
+import rating/record { Finish, Name }
 import rating/scoring { Line }
 import ./times
 

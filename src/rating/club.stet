@@ -5,63 +5,9 @@
 pub module
 must only panic explicitly
 
-import bytes { Bytes }
-import unicode
-import ./arithmetic { Cap, Count, Microseconds, Rating, Ratio, Seconds }
+import ./arithmetic { Rating }
+import ./record { Boat, Change, Correction, Entry, Name, Race, Settings, default_settings }
 import ./reratings { Rerating, Reratings, is_closed_up, is_in_order, last_given }
-
-// A name as it was typed, with the key that makes "Kestrel" and "kestrel" the same name.
-pub data Name { text: Text, key: Text }
-
-pub fn Name.of(typed: Str) -> Name? {
-  text = unicode.trim(typed)
-  if text.is_empty() or text.chars.any(letter => letter.is_unsafe_to_print()) { return none }
-  Name { text, key: unicode.name_key(text) }
-}
-
-// The trimmed mean takes a boat's latest `window` ratios, and drops `trim` from each end.
-pub data Settings { cap: Cap, window: Count, trim: Count }
-
-pub const default_settings: Settings = Settings { cap: 20_000, window: 5, trim: 1 }
-
-pub data Boat { name: Name, first_rating: Rating }
-
-pub type Finish = finished(Seconds) | did_not_finish
-
-// One boat's result in one race, and what that did to its rating.
-pub data Entry {
-  finish: Finish,
-  ratio: Ratio?,  // None unless this boat and another finished.
-  mean: Ratio?,   // None without a ratio, or with too few to trim.
-  before: Rating,
-  after: Rating,
-}
-
-// Says whether the corrected time, if there is one, fits in 64 bits.
-pub fn Entry.can_be_corrected(self) -> Bool {
-  :finished(elapsed) = @finish else return true
-  elapsed.checked_mul(@before) is not none
-}
-
-pub data Race {
-  name: Name,
-  fleet_time: Microseconds?,
-  entries: Map<Text, Entry>,  // By the key of the boat's name.
-}
-
-// A race that's amended or struck, with every race that takes the place of it and those after it.
-pub data Correction { race: Name, is_struck: Bool, rescored: List<Race> }
-
-pub type Change =
-  | configure(Settings)
-  | add_boat(Boat)
-  | remove_boat(Name)
-  | add_race(Race)
-  | undo_race(Name)
-  | correct(Correction)
-  | rerate(boat: Name, rating: Rating)
-
-pub Change is Bytes { is_saved = true }
 
 pub type Refusal =
   | window_too_small(Settings)
@@ -97,7 +43,7 @@ pub type Club {
 
   // A boat that has raced stays in the club, and its corrected times can be worked out again.
   claim every race in @races {
-    every key, entry in race.entries { @boats.has(key) and entry.can_be_corrected() }
+    every key, entry in race.entries { @boats.has(key) and entry.corrected_time_fits() }
   }
 
   // Reratings are of the club's own boats, and are in order among the races.
@@ -468,7 +414,7 @@ pub fn Standing.allows_entry(self, key: Text, entry: Entry) -> Bool {
   @rating(key) == entry.before
     and (entry.after - entry.before).abs() <= @settings.cap
     and (entry.finish is :finished(_) or entry.after == entry.before)
-    and entry.can_be_corrected()
+    and entry.corrected_time_fits()
 }
 
 fn Club.undo_race(edit self, name: Name) {
@@ -610,7 +556,7 @@ pub spec fn keeps_the_rules(
       and entry.before == rating_at(races[..at], reratings, key, boat.first_rating)
       and (entry.after - entry.before).abs() <= settings.cap
       and (entry.finish is :finished(_) or entry.after == entry.before)
-      and entry.can_be_corrected()
+      and entry.corrected_time_fits()
   }
 }
 

@@ -1,4 +1,4 @@
-fn name(text: Str) -> Name { Name.of(text) else panic("that's a name") }
+import ./record { Finish, name }
 
 fn two_boats() -> Club {
   var club = Club.new()
@@ -11,11 +11,6 @@ fn two_boats() -> Club {
 fn race(title: Str, before: Rating, after: Rating, finish: Finish = :finished(3600)) -> Change {
   entry = Entry { finish, ratio: none, mean: none, before, after }
   :add_race(Race { name: name(title), fleet_time: none, entries: Map.of_pairs([("auk", entry)]) })
-}
-
-test "names ignore case and outer spaces, and can't be blank or hold control characters" {
-  expect name(" Étoile ") == Name { text: "Étoile", key: name("éTOILE").key }
-  expect Name.of(each("", "  ", "a\nb", "a\u{1b}[2J")) is none
 }
 
 test "a boat can't be added twice" {

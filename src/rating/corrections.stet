@@ -3,7 +3,8 @@ pub module
 must only panic explicitly
 
 import ./arithmetic { Overflow }
-import ./club { Club, Correction, Finish, Name, Race, Refusal, Standing, keeps_the_rules }
+import ./club { Club, Refusal, Standing, keeps_the_rules }
+import ./record { Correction, Finish, Name, Race }
 import ./reratings { Reratings }
 import ./scoring { Line, ListedTwice }
 

@@ -3,7 +3,8 @@
 pub module
 
 import ./arithmetic { capped, fits, median, nearest, trimmed }
-import ./club { Entry, Race, Standing }
+import ./club { Standing }
+import ./record { Entry, Race }
 import ./reratings { last_given }
 import ./scoring { Line }
 

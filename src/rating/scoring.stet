@@ -3,8 +3,9 @@ pub module
 must only panic explicitly
 
 import ./arithmetic { Microseconds, Overflow, Rating, Ratio, fits }
-import ./club { Entry, Finish, Name, Race, Refusal, Standing }
+import ./club { Refusal, Standing }
 import ./formula
+import ./record { Entry, Finish, Name, Race }
 import ./reratings { Rerating, is_in_order, none_is_passed_over }
 
 // One line of the results sheet.

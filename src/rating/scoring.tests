@@ -1,10 +1,9 @@
-import ./club { Boat, Club, Settings }
+import ./club { Club }
+import ./record { Boat, Settings, default_settings, name }
 
 const boats: List<Text> = ["a", "b", "c", "d", "e"]
 
-fn name(text: Str) -> Name { Name.of(text) else panic("that's a name") }
-
-fn fleet(settings: Settings = club.default_settings) -> Club {
+fn fleet(settings: Settings = default_settings) -> Club {
   var state = Club.new()
   state.apply(:configure(settings))
   for boat in boats {

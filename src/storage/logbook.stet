@@ -7,7 +7,8 @@ pub module
 
 import bytes
 import io
-import rating/club { Change, Club, Settings }
+import rating/club { Club }
+import rating/record { Change, Settings }
 import server/wal
 import ./count
 import ./locks

@@ -1,11 +1,10 @@
 import file_details
 import system { FakeDisk, FsError }
-import rating/club { Boat, Entry, Name, Race, Refusal, default_settings }
+import rating/club { Refusal }
+import rating/record { Boat, Entry, Name, Race, default_settings, name }
 import ./log_files { log_name }
 
 with Fs, Disk, FileInfo, FileControl = FakeDisk.new()
-
-fn name(text: Str) -> Name { Name.of(text) else panic("that's a name") }
 
 fn add_auk() -> Change { :add_boat(Boat { name: name("Auk"), first_rating: 900_000 }) }
 

@@ -2,7 +2,8 @@
 pub module  // Only so that the claims in main.stet can name `Replay.finish`.
 
 import bytes
-import rating/club { Change, Club }
+import rating/club { Club }
+import rating/record { Change }
 import ./problems { Problem }
 
 internal type Replay { state: Club = Club.new(), internal readonly changes: Size = 0 }
