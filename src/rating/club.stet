@@ -6,8 +6,10 @@ pub module
 must only panic explicitly
 
 import ./arithmetic { Rating }
-import ./record { Boat, Change, Correction, Entry, Name, Race, Settings, default_settings }
+import ./record { Boat, Change, Correction, Name, Race, Settings, default_settings }
 import ./reratings { Rerating, Reratings, is_closed_up, is_in_order, last_given }
+import ./specs
+import ./standing { Standing }
 
 pub type Refusal =
   | window_too_small(Settings)
@@ -34,7 +36,7 @@ pub type Club {
 
   // No race counts twice, and a name is only taken while its race is in the record.
   claim every race in @races { @race_settings.has(race.name.key) }
-  claim every key, _ in @race_settings { has_race(@races, key) }
+  claim every key, _ in @race_settings { specs.has_race(@races, key) }
   claim every later in 0..@races.size {
     every earlier in 0..later { @races[earlier].name.key != @races[later].name.key }
   }
@@ -59,7 +61,7 @@ pub type Club {
   claim every at, race in @races {
     every key, entry in race.entries {
       @boats.get(key) is some(boat)
-        and entry.before == rating_at(@races[..at], @reratings, key, boat.first_rating)
+        and entry.before == specs.rating(@races[..at], @reratings, key, boat.first_rating)
     }
   }
 
@@ -74,7 +76,7 @@ pub type Club {
 
   // Nothing but rerating a boat, or changing earlier races, moves its rating by more than the cap.
   claim every method {
-    not starts_with(@races, old @races) or every key: Text {
+    not specs.starts_with(@races, old @races) or every key: Text {
       if (old self).rating(key) is some(before) and @rating(key) is some(after) {
         (after - before).abs() <= old @settings.cap
           or @reratings.of(key).size > (old @reratings).of(key).size
@@ -84,23 +86,7 @@ pub type Club {
 
 pub Club is Equal
 
-pub spec fn has_race(races: [Race], key: Text) -> Bool {
-  any race in races { race.name.key == key }
-}
-
-pub spec fn starts_with(races: [Race], earlier: [Race]) -> Bool {
-  earlier.size <= races.size and identical(races[..earlier.size], earlier)
-}
-
 pub fn Club.new() -> Club { Club {} }
-
-// A point in the club's record, which is all that a race entered there depends on.
-pub data Standing {
-  settings: Settings,
-  boats: read Map<Text, Boat>,
-  races: [Race],
-  reratings: read Reratings,  // Those that came after a later race are ignored.
-} where settings.window - settings.trim > settings.trim
 
 // Where the next race would be entered.
 pub fn Club.standing(self) -> Standing {
@@ -114,44 +100,6 @@ pub fn Club.standing(self) -> Standing {
 // Returns none if the club has no boat with this key.
 pub fn Club.rating(self, key: Text) -> Rating? { @standing().rating(key) }
 
-pub fn Standing.rating(self, key: Text) -> Rating? {
-  claim result == @boats.get(key).map(boat => rating_at(@races, @reratings, key, boat.first_rating))
-
-  boat = try @boats.get(key)
-  start = @reratings.latest(key, @races.size)?.rating else boat.first_rating
-  rating_after(@races_since_rerating(key), key, start)
-}
-
-// The only races that bear on the boat's rating. That's all of them if it was never rerated.
-pub fn Standing.races_since_rerating(self, key: Text) -> [Race] {
-  @races[(@reratings.latest(key, @races.size)?.races_before else 0)..]
-}
-
-fn rating_after(races: [Race], key: Text, first_rating: Rating) -> Rating {
-  claim result == latest_rating(races, key, first_rating)
-
-  for at, race in reverse races {
-    invariant latest_rating(races, key, first_rating)
-      == latest_rating(races[..at], key, first_rating)
-
-    if race.entries.get(key) is some(entry) { return entry.after }
-  }
-
-  first_rating
-}
-
-// A boat's rating after these races, and the reratings that came before the next.
-spec fn rating_at(races: [Race], reratings: Reratings, key: Text, first_rating: Rating) -> Rating {
-  rerating =
-    last_given(reratings.of(key), races.size) else return latest_rating(races, key, first_rating)
-  latest_rating(races[rerating.races_before..], key, rerating.rating)
-}
-
-spec fn latest_rating(races: [Race], key: Text, first_rating: Rating) -> Rating {
-  race = races.last() else return first_rating
-  race.entries.get(key)?.after else latest_rating(races[..races.size - 1], key, first_rating)
-}
-
 pub fn Club.boat(self, name: Name) -> read Boat fails Refusal {
   @boats.get(name.key) else fail Refusal.unknown_boat(name)
 }
@@ -162,7 +110,7 @@ pub fn Club.race(self, name: Name) -> read Race fails Refusal {
 
 // Returns how many races came before this one.
 pub fn Club.position(self, name: Name) -> Size fails Refusal {
-  claim succeeds == has_race(@races, name.key)
+  claim succeeds == specs.has_race(@races, name.key)
   claim if succeeds { result < @races.size and @races[result].name.key == name.key }
 
   @races.find_last_where(race => race.name.key == name.key) else fail Refusal.unknown_race(name)
@@ -199,7 +147,8 @@ pub fn Club.apply(edit self, take change: Change) fails Refusal {
 
   // A race that keeps the rules and has a new name is accepted, and its ratings take effect.
   claim if old change is :add_race(race) {
-    succeeds == (not has_race(old @races, race.name.key) and (old self).standing().allows(race))
+    succeeds
+      == (not specs.has_race(old @races, race.name.key) and (old self).standing().allows(race))
   }
 
   claim if succeeds and old change is :add_race(race) {
@@ -230,19 +179,19 @@ pub fn Club.apply(edit self, take change: Change) fails Refusal {
   // Every boat, rerated or not, is then at the rating that the record had for it before the race.
   claim if succeeds and old change is :undo_race(_) {
     every key, boat in @boats {
-      @rating(key) == rating_at(@races, old @reratings, key, boat.first_rating)
+      @rating(key) == specs.rating(@races, old @reratings, key, boat.first_rating)
     }
   }
 
   // A correction takes effect whole: its races replace the one that it names and all after that.
   claim if old change is :correct(correction) {
-    if succeeds { has_race(old @races, correction.race.key) }
+    if succeeds { specs.has_race(old @races, correction.race.key) }
   }
 
   claim if old change is :correct(correction) {
     every at, race in old @races {
       if race.name.key == correction.race.key {
-        succeeds == (old self).allows_correction(at, correction)
+        succeeds == specs.correction_keeps_the_rules(old self, at, correction)
           and if succeeds { identical(@races, (old @races)[..at] + correction.rescored) }
       }
     }
@@ -261,7 +210,7 @@ pub fn Club.apply(edit self, take change: Change) fails Refusal {
   }
 
   claim if old change is :remove_boat(name) {
-    succeeds == ((old @boats).has(name.key) and not has_raced(old @races, name.key))
+    succeeds == ((old @boats).has(name.key) and not specs.has_raced(old @races, name.key))
       and if succeeds { not @boats.has(name.key) }
   }
 
@@ -285,7 +234,7 @@ pub fn Club.apply(edit self, take change: Change) fails Refusal {
   }
 
   // Reratings keep their numbers and their places, whatever becomes of the races.
-  claim if succeeds and lost_race(old change) is some(name) {
+  claim if succeeds and specs.lost_race(old change) is some(name) {
     every at, race in old @races {
       if race.name.key == name.key {
         every key: Text {
@@ -295,7 +244,7 @@ pub fn Club.apply(edit self, take change: Change) fails Refusal {
     }
   }
 
-  claim if old change is not :rerate(_, _) and lost_race(old change) is none {
+  claim if old change is not :rerate(_, _) and specs.lost_race(old change) is none {
     every key: Text {
       not @boats.has(key) or @reratings.of(key) == (old @reratings).of(key)
     }
@@ -304,7 +253,7 @@ pub fn Club.apply(edit self, take change: Change) fails Refusal {
   // No other change touches a boat.
   claim if old change is not :add_boat(_) | :remove_boat(_) { identical(@boats, old @boats) }
   claim every key: Text {
-    concerns_boat(old change, key) or @boats.get(key) == (old @boats).get(key)
+    specs.concerns_boat(old change, key) or @boats.get(key) == (old @boats).get(key)
   }
 
   // The settings are the ones that were last chosen.
@@ -321,19 +270,6 @@ pub fn Club.apply(edit self, take change: Change) fails Refusal {
     :correct(correction) => @correct(correction)
     :rerate(boat, rating) => @rerate(boat, rating)
   }
-}
-
-// Says that a correction of the race at `at` drops no other race, and that each keeps the rules.
-pub spec fn Club.allows_correction(self, at: Int, correction: Correction) -> Bool {
-  if not (0 <= at < @races.size) { return false }
-  first_kept = if correction.is_struck { at + 1 } else { at }
-  rescored = correction.rescored
-  reratings = @corrected_reratings(at, correction.is_struck)
-  rescored.size == @races.size - first_kept
-    and (every place, race in rescored { race.name == @races[first_kept + place].name })
-    and every place in at..at + rescored.size {
-      keeps_the_rules(@races[..at] + rescored, place, @boats, @race_settings, reratings)
-    }
 }
 
 // The reratings stay between the same races when the one at `at` is amended or struck.
@@ -353,27 +289,6 @@ pub fn Club.corrected_reratings(self, at: Size, is_struck: Bool) -> Reratings {
   }
 
   if is_struck { @reratings.without_race(at) } else { @reratings }
-}
-
-pub spec fn has_raced(races: [Race], key: Text) -> Bool {
-  any race in races { race.entries.has(key) }
-}
-
-// The race that a change takes out of the record.
-pub spec fn lost_race(change: Change) -> Name? {
-  match change {
-    :undo_race(name) => name
-    :correct(correction) if correction.is_struck => correction.race
-    else => none
-  }
-}
-
-pub spec fn concerns_boat(change: Change, key: Text) -> Bool {
-  match change {
-    :add_boat(boat) => boat.name.key == key
-    :remove_boat(name) => name.key == key
-    else => false
-  }
 }
 
 fn Club.configure(edit self, settings: Settings) {
@@ -405,18 +320,6 @@ fn Club.add_race(edit self, take race: Race) {
   @races.push(race)
 }
 
-// The log holds adjustments that were worked out earlier, so they're checked and not trusted.
-pub fn Standing.allows(self, race: Race) -> Bool {
-  every key, entry in race.entries { @allows_entry(key, entry) }
-}
-
-pub fn Standing.allows_entry(self, key: Text, entry: Entry) -> Bool {
-  @rating(key) == entry.before
-    and (entry.after - entry.before).abs() <= @settings.cap
-    and (entry.finish is :finished(_) or entry.after == entry.before)
-    and entry.corrected_time_fits()
-}
-
 fn Club.undo_race(edit self, name: Name) {
   asked = @race(name)
   latest = @races[@races.size - 1]
@@ -437,7 +340,8 @@ pub fn Club.rerating_blocks_undo(self, key: Text) -> Bool {
     @races.size > 0
       and (any rerating in @reratings.of(key) { rerating.races_before == @races.size })
       and @boats.get(key) is some(boat)
-      and @rating(key) != rating_at(@races[..@races.size - 1], @reratings, key, boat.first_rating)
+      and @rating(key)
+        != specs.rating(@races[..@races.size - 1], @reratings, key, boat.first_rating)
   }
 
   rerating = @reratings.latest(key, @races.size) else return false
@@ -457,7 +361,7 @@ fn Club.correct(edit self, take correction: Correction) {
   spec earlier = @races
   replaced = @races.split_off(at)
   @races.append(rescored)
-  if not are_allowed(@races, at, @boats, @race_settings, reratings) {
+  if not allows_each_race(@races, at, @boats, @race_settings, reratings) {
     @races.truncate(at)
     @races.append(replaced)
     prove identical(@races, earlier)
@@ -471,7 +375,7 @@ fn Club.correct(edit self, take correction: Correction) {
   }
 
   prove every place in 0..@races.size {
-    keeps_the_rules(@races, place, @boats, @race_settings, @reratings)
+    specs.race_keeps_the_rules(@races, place, @boats, @race_settings, @reratings)
   }
 
   if is_struck { _ = @race_settings.swap_remove(race.key) }
@@ -494,12 +398,13 @@ proof fn names_survive(earlier: [Race], races: [Race], at: Int, is_struck: Bool)
   }
 
   claim every race in races {
-    has_race(earlier, race.name.key) and not (is_struck and race.name.key == earlier[at].name.key)
+    specs.has_race(earlier, race.name.key)
+      and not (is_struck and race.name.key == earlier[at].name.key)
   }
 
   claim every key: Text {
-    if has_race(earlier, key) and not (is_struck and key == earlier[at].name.key) {
-      has_race(races, key)
+    if specs.has_race(earlier, key) and not (is_struck and key == earlier[at].name.key) {
+      specs.has_race(races, key)
     }
   }
 
@@ -516,7 +421,7 @@ fn have_same_names(races: [Race], others: [Race]) -> Bool {
 }
 
 // Says whether each race from `first` on keeps the rules, under its own settings.
-fn are_allowed(
+fn allows_each_race(
   races: [Race],
   first: Size,
   boats: Map<Text, Boat>,
@@ -524,40 +429,23 @@ fn are_allowed(
   reratings: Reratings,
 ) -> Bool {
   proved require every _, settings in race_settings { settings.window > 2 * settings.trim }
-  claim result
-    == every at in first..races.size { keeps_the_rules(races, at, boats, race_settings, reratings) }
+  claim result == every at in first..races.size {
+    specs.race_keeps_the_rules(races, at, boats, race_settings, reratings)
+  }
 
   for at in first..races.size {
     invariant every done in first..at {
-      keeps_the_rules(races, done, boats, race_settings, reratings)
+      specs.race_keeps_the_rules(races, done, boats, race_settings, reratings)
     }
 
     settings = race_settings.get(races[at].name.key) else return false
     standing = Standing { settings, boats, races: races[..at], reratings }
-    prove standing.allows(races[at]) == keeps_the_rules(races, at, boats, race_settings, reratings)
+    prove standing.allows(races[at])
+      == specs.race_keeps_the_rules(races, at, boats, race_settings, reratings)
     if not standing.allows(races[at]) { return false }
   }
 
   true
-}
-
-// Says that the race at `at` starts from the ratings before it, and obeys its own cap.
-pub spec fn keeps_the_rules(
-  races: [Race],
-  at: Int,
-  boats: Map<Text, Boat>,
-  race_settings: Map<Text, Settings>,
-  reratings: Reratings,
-) -> Bool {
-  race = races.get(at) else return false
-  settings = race_settings.get(race.name.key) else return false
-  every key, entry in race.entries {
-    boats.get(key) is some(boat)
-      and entry.before == rating_at(races[..at], reratings, key, boat.first_rating)
-      and (entry.after - entry.before).abs() <= settings.cap
-      and (entry.finish is :finished(_) or entry.after == entry.before)
-      and entry.corrected_time_fits()
-  }
 }
 
 // A race that was just added can always be undone, and every rating is then exactly what it was.

@@ -1,4 +1,4 @@
-import ./record { Finish, name }
+import ./record { Entry, Finish, name }
 
 fn two_boats() -> Club {
   var club = Club.new()

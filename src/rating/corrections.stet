@@ -3,10 +3,12 @@ pub module
 must only panic explicitly
 
 import ./arithmetic { Overflow }
-import ./club { Club, Refusal, Standing, keeps_the_rules }
+import ./club { Club, Refusal }
 import ./record { Correction, Finish, Name, Race }
 import ./reratings { Reratings }
 import ./scoring { Line, ListedTwice }
+import ./specs
+import ./standing { Standing }
 
 // One line of an amendment's sheet. Without a finish, it takes the boat out of the race.
 pub data Amendment { boat: Name, finish: Finish? }
@@ -21,7 +23,9 @@ pub fn work_out(club: Club, name: Name, request: Request) -> Correction
   }
 
   // The club always accepts it.
-  claim if succeeds { club.allows_correction(club.position(name), result) }
+  claim if succeeds {
+    specs.correction_keeps_the_rules(club, club.position(name), result)
+  }
 
   // Each race is just what entering its right sheet would give, after the corrected races before
   // it.
@@ -192,7 +196,7 @@ fn score_again(club: Club, kept: Size, sheets: [Sheet], reratings: Reratings) ->
   claim if succeeds {
     every at, race in result {
       race.name == sheets[at].race
-        and keeps_the_rules(
+        and specs.race_keeps_the_rules(
           club.races[..kept] + result,
           kept + at,
           club.boats,
@@ -217,7 +221,7 @@ fn score_again(club: Club, kept: Size, sheets: [Sheet], reratings: Reratings) ->
     invariant races.size == kept + at and identical(races[..kept], club.races[..kept])
     invariant every done in kept..kept + at {
       races[done].name == sheets[done - kept].race
-        and keeps_the_rules(races, done, club.boats, club.race_settings, reratings)
+        and specs.race_keeps_the_rules(races, done, club.boats, club.race_settings, reratings)
     }
 
     invariant every done in 0..at {
@@ -232,7 +236,7 @@ fn score_again(club: Club, kept: Size, sheets: [Sheet], reratings: Reratings) ->
     spec before = races
     races.push(race)
     prove every done in 0..=kept + at { identical(races[..done], before[..done]) }
-    prove keeps_the_rules(races, kept + at, club.boats, club.race_settings, reratings)
+    prove specs.race_keeps_the_rules(races, kept + at, club.boats, club.race_settings, reratings)
   }
 
   prove identical(club.races[..kept] + races[kept..], races)

@@ -3,10 +3,10 @@
 pub module
 
 import ./arithmetic { capped, fits, median, nearest, trimmed }
-import ./club { Standing }
 import ./record { Entry, Race }
 import ./reratings { last_given }
 import ./scoring { Line }
+import ./standing { Standing }
 
 const million = 1_000_000
 

@@ -3,10 +3,11 @@ pub module
 must only panic explicitly
 
 import ./arithmetic { Microseconds, Overflow, Rating, Ratio, fits }
-import ./club { Refusal, Standing }
+import ./club { Refusal }
 import ./formula
 import ./record { Entry, Finish, Name, Race }
 import ./reratings { Rerating, is_in_order, none_is_passed_over }
+import ./standing { Standing }
 
 // One line of the results sheet.
 pub data Line { boat: Name, finish: Finish }
