@@ -1,9 +1,11 @@
-// The club's record: its settings, its boats, its races and its reratings.
+// The club as it stands: its settings, its boats, its races and its reratings.
 //
 // A boat's current rating isn't stored. It's whatever its latest race or rerating left it with, so
 // dropping a race from the end of the list puts its boats' ratings back.
 pub module
 must only panic explicitly
+
+part club/correcting, club/undoing
 
 import ./arithmetic { Rating }
 import ./record { Boat, Change, Correction, Name, Race, Settings, default_settings }
@@ -272,25 +274,6 @@ pub fn Club.apply(edit self, take change: Change) fails Refusal {
   }
 }
 
-// The reratings stay between the same races when the one at `at` is amended or struck.
-pub fn Club.corrected_reratings(self, at: Size, is_struck: Bool) -> Reratings {
-  claim every key: Text {
-    if is_struck {
-      is_closed_up(result.of(key), @reratings.of(key), at)
-    } else {
-      result.of(key) == @reratings.of(key)
-    }
-  }
-
-  claim every key: Text {
-    every races in 0..at {
-      last_given(result.of(key), races) == last_given(@reratings.of(key), races)
-    }
-  }
-
-  if is_struck { @reratings.without_race(at) } else { @reratings }
-}
-
 fn Club.configure(edit self, settings: Settings) {
   if settings.window - settings.trim <= settings.trim { fail Refusal.window_too_small(settings) }
   @settings = settings
@@ -318,178 +301,4 @@ fn Club.add_race(edit self, take race: Race) {
   if not @standing().allows(race) { fail Refusal.breaks_the_rules(race.name) }
   @race_settings[race.name.key] = @settings
   @races.push(race)
-}
-
-fn Club.undo_race(edit self, name: Name) {
-  asked = @race(name)
-  latest = @races[@races.size - 1]
-  if latest.name.key != name.key { fail Refusal.not_latest_race(asked.name, latest.name) }
-  for key, boat in @boats {
-    if @rerating_blocks_undo(key) { fail Refusal.rerated_since(latest.name, boat.name) }
-  }
-
-  @reratings = @reratings.without_race(@races.size - 1)
-  @races.truncate(@races.size - 1)
-  _ = @race_settings.swap_remove(name.key)
-}
-
-// Undo has to put every rating back, and it can't take a rerating away.
-pub fn Club.rerating_blocks_undo(self, key: Text) -> Bool {
-  // It only does if the boat was rerated since the latest race, and isn't at its earlier rating.
-  claim if result {
-    @races.size > 0
-      and (any rerating in @reratings.of(key) { rerating.races_before == @races.size })
-      and @boats.get(key) is some(boat)
-      and @rating(key)
-        != specs.rating(@races[..@races.size - 1], @reratings, key, boat.first_rating)
-  }
-
-  rerating = @reratings.latest(key, @races.size) else return false
-  @races.size > 0
-    and rerating.races_before == @races.size
-    and Standing { ..@standing(), races: @races[..@races.size - 1] }.rating(key) != rerating.rating
-}
-
-// It works in place, so that replaying a correction doesn't cost a copy of the races before it.
-fn Club.correct(edit self, take correction: Correction) {
-  Correction { race, is_struck, rescored } = take correction
-  at = @position(race)
-  kept = @races[if is_struck { at + 1 } else { at }..]
-  if not have_same_names(rescored, kept) { fail Refusal.breaks_the_rules(race) }
-
-  reratings = @corrected_reratings(at, is_struck)
-  spec earlier = @races
-  replaced = @races.split_off(at)
-  @races.append(rescored)
-  if not allows_each_race(@races, at, @boats, @race_settings, reratings) {
-    @races.truncate(at)
-    @races.append(replaced)
-    prove identical(@races, earlier)
-    fail Refusal.breaks_the_rules(race)
-  }
-
-  @reratings = reratings
-  proof names_survive(earlier, @races, at, is_struck)
-  prove every place in 0..at {
-    identical(@races[..place], earlier[..place]) and identical(@races[place], earlier[place])
-  }
-
-  prove every place in 0..@races.size {
-    specs.race_keeps_the_rules(@races, place, @boats, @race_settings, @reratings)
-  }
-
-  if is_struck { _ = @race_settings.swap_remove(race.key) }
-}
-
-// A correction leaves each name in the record just once, apart from a struck race's.
-proof fn names_survive(earlier: [Race], races: [Race], at: Int, is_struck: Bool) {
-  require 0 <= at < earlier.size, races.size == earlier.size - if is_struck { 1 } else { 0 }
-  require every place in 0..races.size {
-    races[place].name.key
-      == earlier[if is_struck and place >= at { place + 1 } else { place }].name.key
-  }
-
-  require every later in 0..earlier.size {
-    every first in 0..later { earlier[first].name.key != earlier[later].name.key }
-  }
-
-  claim every later in 0..races.size {
-    every first in 0..later { races[first].name.key != races[later].name.key }
-  }
-
-  claim every race in races {
-    specs.has_race(earlier, race.name.key)
-      and not (is_struck and race.name.key == earlier[at].name.key)
-  }
-
-  claim every key: Text {
-    if specs.has_race(earlier, key) and not (is_struck and key == earlier[at].name.key) {
-      specs.has_race(races, key)
-    }
-  }
-
-  prove every place in 0..earlier.size {
-    if not (is_struck and place == at) {
-      races[if is_struck and place > at { place - 1 } else { place }].name.key
-        == earlier[place].name.key
-    }
-  }
-}
-
-fn have_same_names(races: [Race], others: [Race]) -> Bool {
-  races.size == others.size and every at in 0..races.size { races[at].name == others[at].name }
-}
-
-// Says whether each race from `first` on keeps the rules, under its own settings.
-fn allows_each_race(
-  races: [Race],
-  first: Size,
-  boats: Map<Text, Boat>,
-  race_settings: Map<Text, Settings>,
-  reratings: Reratings,
-) -> Bool {
-  proved require every _, settings in race_settings { settings.window > 2 * settings.trim }
-  claim result == every at in first..races.size {
-    specs.race_keeps_the_rules(races, at, boats, race_settings, reratings)
-  }
-
-  for at in first..races.size {
-    invariant every done in first..at {
-      specs.race_keeps_the_rules(races, done, boats, race_settings, reratings)
-    }
-
-    settings = race_settings.get(races[at].name.key) else return false
-    standing = Standing { settings, boats, races: races[..at], reratings }
-    prove standing.allows(races[at])
-      == specs.race_keeps_the_rules(races, at, boats, race_settings, reratings)
-    if not standing.allows(races[at]) { return false }
-  }
-
-  true
-}
-
-// A race that was just added can always be undone, and every rating is then exactly what it was.
-pub fn undo_restores_every_rating(club: Club, race: Race) -> ProofOnly<Bool> {
-  claim result
-
-  var changed = copy club
-  changed.apply(:add_race(race)) catch _ { return proof_only(true) }
-  changed.apply(:undo_race(race.name)) catch _ { return proof_only(false) }
-  proof_only(
-    identical(changed.races, club.races)
-      and every key: Text { changed.rating(key) == club.rating(key) }
-  )
-}
-
-// Take a boat through any changes at all. Once the races among them have been undone, the club has
-// its earlier races and the boat its earlier rating, unless an older race was undone or corrected,
-// or the boat was removed or rerated on the way.
-pub fn undo_outlasts_other_changes(club: Club, key: Text, changes: [Change]) -> ProofOnly<Bool> {
-  proved require club.boats.has(key)
-  claim result
-
-  var changed = copy club
-  for change in changes {
-    invariant changed.races.size >= club.races.size
-      and identical(changed.races[..club.races.size], club.races)
-      and changed.boats.get(key) == club.boats.get(key)
-      and changed.reratings.of(key) == club.reratings.of(key)
-
-    corrects_older = change is :correct(correction)
-      and club.races.any(race => race.name.key == correction.race.key)
-    rerates_it = change is :rerate(boat, _) and boat.key == key
-    changed.apply(copy change) catch _ { continue }
-    if corrects_older
-        or rerates_it
-        or changed.races.size < club.races.size
-        or not changed.boats.has(key) {
-      return proof_only(true)
-    }
-  }
-
-  proof_only(
-    if changed.races.size == club.races.size {
-      identical(changed.races, club.races) and changed.rating(key) == club.rating(key)
-    }
-  )
 }

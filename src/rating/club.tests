@@ -13,6 +13,26 @@ fn race(title: Str, before: Rating, after: Rating, finish: Finish = :finished(36
   :add_race(Race { name: name(title), fleet_time: none, entries: Map.of_pairs([("auk", entry)]) })
 }
 
+// The first race had a cap of 20000 and the second of 5. Today's is 100.
+fn two_races() -> Club {
+  var club = two_boats()
+  club.apply(race("one", 900_000, 920_000))
+  club.apply(:configure(Settings { cap: 5, window: 1, trim: 0 }))
+  club.apply(race("two", 920_000, 920_005))
+  club.apply(:configure(Settings { cap: 100, window: 3, trim: 1 }))
+  club
+}
+
+// Auk was rerated to 950000 between the races, and Tern to 1000000 after them.
+fn rerated_twice() -> Club {
+  var club = two_boats()
+  club.apply(race("one", 900_000, 920_000))
+  club.apply(:rerate(name("Auk"), 950_000))
+  club.apply(race("two", 950_000, 960_000))
+  club.apply(:rerate(name("Tern"), 1_000_000))
+  club
+}
+
 test "a boat can't be added twice" {
   var club = two_boats()
   expect club.apply(:add_boat(Boat { name: name("AUK"), first_rating: 1 })) fails :boat_exists(_)
@@ -64,92 +84,6 @@ test "a race that breaks a rule is refused" {
   expect empty.apply(race("one", 900_000, 900_000)) fails :breaks_the_rules(_)
 }
 
-test "races are undone from the latest back, and their names can then be used again" {
-  var club = two_boats()
-  club.apply(race("one", 900_000, 910_000))
-  expect club.apply(race("ONE", 910_000, 920_000)) fails :race_exists(_)
-  club.apply(race("two", 910_000, 905_000))
-  expect club.apply(:undo_race(name("one"))) fails :not_latest_race(_, _)
-
-  club.apply(:undo_race(name("two")))
-  expect club.rating("auk") == 910_000
-  expect club.apply(:undo_race(name("two"))) fails :unknown_race(_)
-
-  club.apply(:undo_race(name("one")))
-  expect club.rating("auk") == 900_000
-  club.apply(race("one", 900_000, 890_000))
-  expect club.rating("auk") == 890_000
-}
-
-test "undo restores the ratings after the cap has shrunk and the boats have changed" {
-  var club = two_boats()
-  club.apply(race("one", 900_000, 920_000))
-  club.apply(:configure(Settings { cap: 5, window: 1, trim: 0 }))
-  club.apply(race("two", 920_000, 920_005))
-  club.apply(:remove_boat(name("Tern")))
-  club.apply(:add_boat(Boat { name: name("Skua"), first_rating: 950_000 }))
-
-  club.apply(:undo_race(name("two")))
-  expect club.rating("auk") == 920_000
-  club.apply(:undo_race(name("one")))
-  expect club.rating("auk") == 900_000
-  expect club.rating("skua") == 950_000 and club.rating("tern") is none and club.settings.cap == 5
-}
-
-fn correction(title: Str, is_struck: Bool, rescored: [Change]) -> Change {
-  races = rescored.filter_map(change => if change is :add_race(added) { copy added } else { none })
-  :correct(Correction { race: name(title), is_struck, rescored: races })
-}
-
-// The first race had a cap of 20000 and the second of 5. Today's is 100.
-fn two_races() -> Club {
-  var club = two_boats()
-  club.apply(race("one", 900_000, 920_000))
-  club.apply(:configure(Settings { cap: 5, window: 1, trim: 0 }))
-  club.apply(race("two", 920_000, 920_005))
-  club.apply(:configure(Settings { cap: 100, window: 3, trim: 1 }))
-  club
-}
-
-test "a correction replaces a race and those after it, and undo goes back to the new ratings" {
-  var club = two_races()
-  rescored = [race("one", 900_000, 880_000), race("two", 880_000, 879_995)]
-  club.apply(correction("ONE", false, rescored))
-  expect club.rating("auk") == 879_995 and club.settings.cap == 100
-  club.apply(:undo_race(name("two")))
-  expect club.rating("auk") == 880_000
-}
-
-test "a struck race frees its name, and its boats" {
-  var club = two_races()
-  club.apply(correction("one", true, [race("two", 900_000, 900_005)]))
-  expect club.rating("auk") == 900_005
-  expect club.apply(correction("one", true, [])) fails :unknown_race(_)
-
-  club.apply(race("one", 900_005, 900_105))
-  club.apply(correction("one", true, []))
-  club.apply(correction("two", true, []))
-  club.apply(:remove_boat(name("Auk")))
-}
-
-test "a correction that breaks a rule in any race is refused, and changes nothing" {
-  var club = two_races()
-  one = race("one", 900_000, 910_000)
-  wrong = each(
-    correction("one", false, [race("one", 900_000, 920_001), race("two", 920_001, 920_001)]),
-    correction("one", false, [one, race("two", 910_000, 910_006)]),
-    correction("one", false, [one, race("two", 920_000, 920_005)]),
-    correction("one", false, [one, race("two", 910_000, 910_001, :did_not_finish)]),
-    correction("one", false, [one, race("one", 910_000, 910_000)]),
-    correction("one", false, [one]),
-    correction("one", true, [one]),
-    correction("one", true, [race("two", 900_000, 900_006)]),
-    correction("one", true, []),
-  )
-  expect club.apply(wrong) fails :breaks_the_rules(_)
-  expect club == two_races()
-}
-
 test "a rerating moves one boat's rating, however far, and the next race starts from there" {
   var club = two_races()
   rating = each(1, 920_005, 5_000_000)
@@ -172,55 +106,4 @@ test "only a boat that's in the club can be rerated, and its reratings leave wit
   club.apply(:remove_boat(name("Tern")))
   club.apply(:add_boat(Boat { name: name("Tern"), first_rating: 1_100_000 }))
   expect club == two_races()
-}
-
-// Auk was rerated to 950000 between the races, and Tern to 1000000 after them.
-fn rerated_twice() -> Club {
-  var club = two_boats()
-  club.apply(race("one", 900_000, 920_000))
-  club.apply(:rerate(name("Auk"), 950_000))
-  club.apply(race("two", 950_000, 960_000))
-  club.apply(:rerate(name("Tern"), 1_000_000))
-  club
-}
-
-test "a race after a rerating still starts from it when an earlier race is corrected" {
-  var club = rerated_twice()
-  is_struck = each(false, true)
-  one: List<Change> = if is_struck { [] } else { [race("one", 900_000, 880_000)] }
-  for before in [880_000, 900_000] {
-    wrong = correction("one", is_struck, one + [race("two", before, before)])
-    expect club.apply(wrong) fails :breaks_the_rules(_)
-    expect club == rerated_twice()
-  }
-
-  club.apply(correction("one", is_struck, one + [race("two", 950_000, 955_000)]))
-  expect club.rating("auk") == 955_000 and club.rating("tern") == 1_000_000
-}
-
-test "reratings outlast the races on both sides of them" {
-  var club = rerated_twice()
-  club.apply(correction("two", true, []))
-  club.apply(correction("one", true, []))
-  expect club.rating("auk") == 950_000 and club.rating("tern") == 1_000_000
-  club.apply(race("one", 950_000, 940_000))
-  expect club.rating("auk") == 940_000
-}
-
-test "undo is refused if a rerating would keep any boat from its earlier rating" {
-  var club = two_races()
-  boat = name(each("Auk", "Tern"))
-  club.apply(:rerate(boat, each(920_005, 950_000)))
-  earlier = copy club
-  expect club.apply(:undo_race(name("two"))) fails Refusal.rerated_since(name("two"), boat)
-  expect club == earlier
-}
-
-test "undo keeps a rerating that came before the race, or that gave the earlier rating back" {
-  var club = rerated_twice()
-  club.apply(:rerate(name("Tern"), 1_100_000))
-  club.apply(:undo_race(name("two")))
-  expect club.rating("auk") == 950_000 and club.rating("tern") == 1_100_000
-  expect club.reratings.of("tern").map(rerating => rerating.races_before) == [1, 1]
-  expect club.apply(:undo_race(name("one"))) fails Refusal.rerated_since(name("one"), name("Auk"))
 }
