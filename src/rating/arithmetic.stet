@@ -67,6 +67,14 @@ pub spec fn trimmed(values: [Int], trim: Int) -> Int {
   nearest(in_order(values)[trim..values.size - trim].sum(), values.size - 2 * trim)
 }
 
+// Says whether any of `size` values are left once `trim` are dropped from each end. It subtracts,
+// since `2 * trim` could overflow in code, though not in a claim.
+pub fn outlasts_trim(size: Count, trim: Count) -> Bool {
+  claim result == (size > 2 * trim)
+
+  size - trim > trim
+}
+
 // Drops the `trim` lowest and the `trim` highest values, and averages the rest. Returns none if
 // that would leave nothing.
 pub fn trimmed_mean(values: [Ratio], trim: Count) -> Ratio? {
@@ -81,7 +89,7 @@ pub fn trimmed_mean(values: [Ratio], trim: Count) -> Ratio? {
     values.count(value => value <= mean) > trim and values.count(value => value >= mean) > trim
   }
 
-  if values.size - trim <= trim { return none }
+  if not outlasts_trim(values.size, trim) { return none }
   ordered = values.sorted()
   kept = ordered[trim..values.size - trim]
   total = kept.sum(value => i128(value))

@@ -7,7 +7,7 @@ must only panic explicitly
 
 part club/correcting, club/undoing
 
-import ./arithmetic { Rating }
+import ./arithmetic { Rating, outlasts_trim }
 import ./record { Boat, Change, Correction, Name, Race, Settings, default_settings }
 import ./reratings { Rerating, Reratings, is_closed_up, is_in_order, last_given }
 import ./specs
@@ -106,9 +106,7 @@ pub fn Club.boat(self, name: Name) -> read Boat fails Refusal {
   @boats.get(name.key) else fail Refusal.unknown_boat(name)
 }
 
-pub fn Club.race(self, name: Name) -> read Race fails Refusal {
-  @races.last_where(race => race.name.key == name.key) else fail Refusal.unknown_race(name)
-}
+pub fn Club.race(self, name: Name) -> read Race fails Refusal { @races[@position(name)] }
 
 // Returns how many races came before this one.
 pub fn Club.position(self, name: Name) -> Size fails Refusal {
@@ -275,7 +273,7 @@ pub fn Club.apply(edit self, take change: Change) fails Refusal {
 }
 
 fn Club.configure(edit self, settings: Settings) {
-  if settings.window - settings.trim <= settings.trim { fail Refusal.window_too_small(settings) }
+  if not outlasts_trim(settings.window, settings.trim) { fail Refusal.window_too_small(settings) }
   @settings = settings
 }
 

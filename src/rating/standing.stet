@@ -2,7 +2,7 @@
 pub module
 must only panic explicitly
 
-import ./arithmetic { Rating }
+import ./arithmetic { Rating, outlasts_trim }
 import ./record { Boat, Entry, Race, Settings }
 import ./reratings { Reratings }
 import ./specs
@@ -13,7 +13,7 @@ pub data Standing {
   boats: read Map<Text, Boat>,
   races: [Race],
   reratings: read Reratings,  // Those that came after a later race are ignored.
-} where settings.window - settings.trim > settings.trim
+} where outlasts_trim(settings.window, settings.trim)
 
 pub fn Standing.rating(self, key: Text) -> Rating? {
   claim result
