@@ -8,6 +8,7 @@ must only panic explicitly
 part club/correcting, club/undoing
 
 import ./arithmetic { Rating, outlasts_trim }
+import ./promises
 import ./record { Boat, Change, Correction, Name, Race, Settings, default_settings }
 import ./reratings { Rerating, Reratings, is_closed_up, is_in_order, last_given }
 import ./specs
@@ -120,146 +121,35 @@ pub fn Club.position(self, name: Name) -> Size fails Refusal {
 pub fn Club.apply(edit self, take change: Change) fails Refusal {
   claim if fails { identical(self, old self) }
 
-  // Only a race, undoing or correcting one, or a rerating moves a rating.
-  claim if old change is not :add_race(_) | :undo_race(_) | :correct(_) | :rerate(_, _) {
-    identical(@races, old @races) and every key: Text {
-      if (old self).rating(key) is some(before) and @rating(key) is some(after) { after == before }
-    }
-  }
-
-  // No race moves a rating by more than the cap.
-  claim if old change is :add_race(_) {
-    every key: Text {
-      if (old self).rating(key) is some(before) {
-        @rating(key) is some(after) and (after - before).abs() <= old @settings.cap
-      }
-    }
-  }
-
-  // A boat that didn't finish, or didn't race, keeps its rating.
-  claim if old change is :add_race(race) {
-    every key: Text {
-      if race.entries.get(key)?.finish is not some(:finished(_)) {
-        @rating(key) == (old self).rating(key)
-      }
-    }
-  }
-
-  // A race that keeps the rules and has a new name is accepted, and its ratings take effect.
-  claim if old change is :add_race(race) {
-    succeeds
-      == (not specs.has_race(old @races, race.name.key) and (old self).standing().allows(race))
-  }
-
-  claim if succeeds and old change is :add_race(race) {
-    identical(@races, old @races + [race])
-      and every key, entry in race.entries { @rating(key) == entry.after }
-  }
-
-  // The latest race can be undone, unless a rerating stands in the way, and no other can.
-  claim if old change is :undo_race(name) {
-    succeeds
-      == ((old @races).last()?.name.key == name.key
-        and every key, _ in old @boats { not (old self).rerating_blocks_undo(key) })
-  }
-
-  claim if succeeds and old change is :undo_race(_) {
-    identical(@races, (old @races)[..(old @races).size - 1])
-  }
-
-  // Whenever a race is undone, its boats get back the ratings that they went into it with, and the
-  // others keep theirs.
-  claim if succeeds and old change is :undo_race(_) and (old @races).last() is some(race) {
-    every key: Text {
-      @rating(key)
-        == if race.entries.get(key) is some(entry) { entry.before } else { (old self).rating(key) }
-    }
-  }
-
-  // Every boat, rerated or not, is then at the rating that the record had for it before the race.
-  claim if succeeds and old change is :undo_race(_) {
-    every key, boat in @boats {
-      @rating(key) == specs.rating(@races, old @reratings, key, boat.first_rating)
-    }
-  }
-
-  // A correction takes effect whole: its races replace the one that it names and all after that.
+  // When each kind of change is accepted, and what it does. promises.stet spells these out.
+  claim if old change is :configure(chosen) { promises.configure(self, chosen, succeeds) }
+  claim if old change is :add_boat(boat) { promises.add_boat(old self, self, boat, succeeds) }
+  claim if old change is :remove_boat(name) { promises.remove_boat(old self, self, name, succeeds) }
+  claim if old change is :add_race(race) { promises.add_race(old self, self, race, succeeds) }
+  claim if old change is :undo_race(name) { promises.undo_race(old self, self, name, succeeds) }
   claim if old change is :correct(correction) {
-    if succeeds { specs.has_race(old @races, correction.race.key) }
+    promises.correct(old self, self, correction, succeeds)
   }
 
-  claim if old change is :correct(correction) {
-    every at, race in old @races {
-      if race.name.key == correction.race.key {
-        succeeds == specs.correction_keeps_the_rules(old self, at, correction)
-          and if succeeds { identical(@races, (old @races)[..at] + correction.rescored) }
-      }
-    }
-  }
-
-  // A race keeps the settings that it was entered under, for as long as it's in the record.
-  claim every race in @races {
-    @race_settings.get(race.name.key)
-      == ((old @race_settings).get(race.name.key) else old @settings)
-  }
-
-  // A new boat starts at the rating that it's given. Only one that has no races can be removed.
-  claim if old change is :add_boat(boat) {
-    succeeds == not (old @boats).has(boat.name.key)
-      and if succeeds { @rating(boat.name.key) == boat.first_rating }
-  }
-
-  claim if old change is :remove_boat(name) {
-    succeeds == ((old @boats).has(name.key) and not specs.has_raced(old @races, name.key))
-      and if succeeds { not @boats.has(name.key) }
-  }
-
-  // Any boat in the club can be rerated, after the races so far, and then has just that rating.
   claim if old change is :rerate(boat, rating) {
-    succeeds == (old @boats).has(boat.key)
-      and if succeeds {
-        @rating(boat.key) == rating
-          and @reratings.of(boat.key)
-            == (old @reratings).of(boat.key) + [Rerating { races_before: @races.size, rating }]
-      }
+    promises.rerate(old self, self, boat, rating, succeeds)
   }
 
-  // Rerating a boat changes no result, and no other boat's rating.
-  claim if old change is :rerate(boat, _) {
-    identical(@races, old @races) and every key: Text {
-      if key != boat.key {
-        @rating(key) == (old self).rating(key) and @reratings.of(key) == (old @reratings).of(key)
-      }
-    }
+  // Undo puts the ratings back. These are apart from its other promise, which makes them quick to
+  // prove.
+  claim if succeeds and old change is :undo_race(_) and (old @races).last() is some(race) {
+    promises.gives_ratings_back(old self, self, race)
   }
 
-  // Reratings keep their numbers and their places, whatever becomes of the races.
-  claim if succeeds and specs.lost_race(old change) is some(name) {
-    every at, race in old @races {
-      if race.name.key == name.key {
-        every key: Text {
-          is_closed_up(@reratings.of(key), (old @reratings).of(key), at)
-        }
-      }
-    }
+  claim if succeeds and old change is :undo_race(_) {
+    promises.has_the_earlier_ratings(old self, self)
   }
 
-  claim if old change is not :rerate(_, _) and specs.lost_race(old change) is none {
-    every key: Text {
-      not @boats.has(key) or @reratings.of(key) == (old @reratings).of(key)
-    }
-  }
-
-  // No other change touches a boat.
-  claim if old change is not :add_boat(_) | :remove_boat(_) { identical(@boats, old @boats) }
-  claim every key: Text {
-    specs.concerns_boat(old change, key) or @boats.get(key) == (old @boats).get(key)
-  }
-
-  // The settings are the ones that were last chosen.
-  claim if old change is :configure(chosen) { succeeds == (chosen.window > 2 * chosen.trim) }
-  claim @settings
-    == if succeeds and old change is :configure(chosen) { chosen } else { old @settings }
+  // What every change leaves alone.
+  claim promises.keeps_ratings(old self, self, old change)
+  claim promises.keeps_boats(old self, self, old change)
+  claim promises.keeps_settings(old self, self, old change)
+  claim promises.keeps_reratings(old self, self, old change, succeeds)
 
   match take change {
     :configure(settings) => @configure(settings)

@@ -6,7 +6,7 @@ pub module
 
 import ./arithmetic { Rating }
 import ./club { Club }
-import ./record { Boat, Change, Correction, Name, Race, Settings }
+import ./record { Boat, Correction, Race, Settings }
 import ./reratings { Reratings, last_given }
 
 pub spec fn has_race(races: [Race], key: Text) -> Bool {
@@ -70,21 +70,4 @@ pub spec fn correction_keeps_the_rules(club: Club, at: Int, correction: Correcti
         reratings,
       )
     }
-}
-
-// The race that a change takes out of the record.
-pub spec fn lost_race(change: Change) -> Name? {
-  match change {
-    :undo_race(name) => name
-    :correct(correction) if correction.is_struck => correction.race
-    else => none
-  }
-}
-
-pub spec fn concerns_boat(change: Change, key: Text) -> Bool {
-  match change {
-    :add_boat(boat) => boat.name.key == key
-    :remove_boat(name) => name.key == key
-    else => false
-  }
 }
