@@ -11,7 +11,7 @@ import rating/record { Boat, Name, default_settings }
 import rating/scoring { ListedTwice }
 import storage/logbook
 import storage/problems { Problem }
-import ./complaints { BadName, BadStart }
+import ./complaints
 import ./options { AmendOptions, Command, Options, RaceOptions, SettingOptions }
 import ./reports
 import ./sheet { BadSheet }
@@ -19,6 +19,9 @@ import ./times
 
 // What a command has to say, on standard output and on standard error.
 type Answer { output: Text, warning: Text? = none }
+
+data BadName {}
+data BadStart {}
 
 // Returns the exit code.
 pub fn run() -> u8 {
@@ -29,11 +32,11 @@ pub fn run() -> u8 {
   folder: Path = if given.data is some(named) { named.path() } else { "data" }
   answer = perform(given.command, folder) catch e {
     return match e {
-      BadName(_) => complain(1, "a name can't be blank, or hold control characters")
-      BadStart(_) => complain(2, "--start has to be a time as H:MM:SS")
-      BadSheet(bad) => complain(1, bad.message)
-      ListedTwice(twice) => complain(1, "{complaints.quoted(twice.boat)} is on the sheet twice")
-      Overflow(_) => complain(1, "a time or a rating is too large to work with")
+      BadName(_) => complain(1, complaints.bad_name)
+      BadStart(_) => complain(2, complaints.bad_start)
+      BadSheet(bad) => complain(1, complaints.of_sheet(bad))
+      ListedTwice(twice) => complain(1, complaints.of_repeat(twice))
+      Overflow(_) => complain(1, complaints.too_large)
       Refusal(refusal) => complain(1, complaints.of_refusal(refusal))
       Problem(problem) => complain(complaints.exit_code(problem), complaints.of_log(problem))
     }
@@ -48,10 +51,7 @@ pub fn run() -> u8 {
 
 // Returns the exit code.
 fn print(output: Str) -> u8 {
-  io.write_stdout(output) catch e {
-    return complain(4, "the command was carried out, but its output was lost: {e}")
-  }
-
+  io.write_stdout(output) catch e { return complain(4, complaints.of_lost_output(e)) }
   0
 }
 
@@ -140,7 +140,7 @@ fn enter_race(folder: Path, name: Name, file: Path?, chosen: RaceOptions) -> Ans
   start = read_start(chosen.start)
 
   // The sheet is read before the club is locked, since someone may be typing it.
-  lines = sheet.parse(read_sheet(file), start)
+  lines = sheet.parse(sheet.read_text(file), start)
   state = logbook.update(folder, before => :add_race(scoring.score(before.standing(), name, lines)))
   Answer { output: reports.results(state, name), warning: reports.warning(state, name) }
 }
@@ -161,7 +161,7 @@ fn amend_race(folder: Path, race: Name, file: Path?, chosen: AmendOptions) -> An
   }
 
   start = read_start(chosen.start)
-  amendments = sheet.parse_amendments(read_sheet(file), start)
+  amendments = sheet.parse_amendments(sheet.read_text(file), start)
   correct_race(folder, race, :amend(amendments), chosen.preview)
 }
 
@@ -196,11 +196,6 @@ fn correction_answer(earlier: Club, state: Club, race: Name, request: Request) -
 fn read_start(given: Text?) -> Count {
   typed = given else return 0
   times.parse(typed) else fail BadStart {}
-}
-
-fn read_sheet(file: Path?) -> Text {
-  contents = io.reader_or_stdin(file).read_all() catch e { fail BadSheet { message: "{e}" } }
-  contents.into_text() else fail BadSheet { message: "the sheet isn't UTF-8" }
 }
 
 fn read_name(typed: Str) -> Name { Name.of(typed) else fail BadName {} }

@@ -1,10 +1,34 @@
 // The wording of failures.
+import io
 import rating/club { Refusal }
 import rating/record { Name }
+import rating/scoring { ListedTwice }
 import storage/problems { Problem }
+import ./sheet { BadSheet, Mistake }
 
-internal data BadName {}
-internal data BadStart {}
+internal const bad_name = "a name can't be blank, or hold control characters"
+internal const bad_start = "--start has to be a time as H:MM:SS"
+internal const too_large = "a time or a rating is too large to work with"
+
+internal fn of_sheet(bad: BadSheet) -> Text {
+  match bad {
+    :unreadable(failure) => "{failure}"
+    :not_utf8 => "the sheet isn't UTF-8"
+    :not_csv(reason) => reason
+    :bad_line(number, mistake) => "line {number}: {of_line(mistake)}"
+    :empty => "there are no results on the sheet"
+  }
+}
+
+table of_line(mistake: Mistake) -> Str {
+  :wrong_cells  => "expected a boat, a comma and a time"
+  :bad_name     => bad_name
+  :bad_time     => "expected a time as H:MM:SS, or DNF"
+  :bad_change   => "expected a time as H:MM:SS, DNF or OFF"
+  :before_start => "the finish has to be after the start"
+}
+
+internal fn of_repeat(twice: ListedTwice) -> Text { "{quoted(twice.boat)} is on the sheet twice" }
 
 const instead_of_undo = "use amend to mend its times, or strike to remove it for good"
 
@@ -44,6 +68,10 @@ internal fn exit_code(problem: Problem) -> u8 {
     :no_club | :club_exists => 1
     :unreadable(_) | :not_saved(_) | :maybe_saved(_) => 3
   }
+}
+
+internal fn of_lost_output(failure: io.Error) -> Text {
+  "the command was carried out, but its output was lost: {failure}"
 }
 
 internal fn quoted(name: Name) -> Text { "\"{name.text}\"" }

@@ -1,5 +1,6 @@
 // Reads a results sheet, which is CSV with a boat and then its time, or DNF, on each line.
 import csv
+import io
 import unicode
 import rating/arithmetic { Count, Seconds }
 import rating/corrections { Amendment }
@@ -7,7 +8,20 @@ import rating/record { Finish, Name }
 import rating/scoring { Line }
 import ./times
 
-internal data BadSheet { message: Text }
+internal type BadSheet =
+  | unreadable(io.Error)
+  | not_utf8
+  | not_csv(reason: Text)
+  | bad_line(number: Int, Mistake)
+  | empty
+
+internal type Mistake = wrong_cells | bad_name | bad_time | bad_change | before_start
+
+// Reads standard input if there's no file.
+internal fn read_text(file: Path?) -> Text {
+  contents = io.reader_or_stdin(file).read_all() catch e { fail BadSheet.unreadable(e) }
+  contents.into_text() else fail BadSheet.not_utf8
+}
 
 // `start` is taken from each time. It's 0 if they're elapsed times already.
 internal fn parse(text: Str, start: Count) -> List<Line> {
@@ -25,28 +39,17 @@ internal fn parse_amendments(text: Str, start: Count) -> List<Amendment> {
 
 fn parse_rows<T: Owned>(text: Str, read_result: fn(Name, Str) -> T fails Mistake) -> List<T> {
   var reader = csv.reader(text, ','), lines = List<T>()
-  while reader.next() catch e { fail BadSheet { message: "{e}" } } {
+  while reader.next() catch e { fail BadSheet.not_csv("{e}") } {
     if reader.row.all(cell => cell.is_blank()) { continue }
     line = parse_row(reader.row, read_result) catch mistake {
-      fail BadSheet { message: "line {reader.line}: {mistake.message}" }
+      fail BadSheet.bad_line(reader.line, mistake)
     }
 
     lines.push(line)
   }
 
-  if lines.is_empty() {
-    fail BadSheet { message: "there are no results on the sheet" }
-  }
-
+  if lines.is_empty() { fail BadSheet.empty }
   lines
-}
-
-table Mistake  | message: Str {
-  wrong_cells  | "expected a boat, a comma and a time"
-  bad_name     | "a name can't be blank, or hold control characters"
-  bad_time     | "expected a time as H:MM:SS, or DNF"
-  bad_change   | "expected a time as H:MM:SS, DNF or OFF"
-  before_start | "the finish has to be after the start"
 }
 
 fn parse_row<T: Owned>(cells: [Text], read_result: fn(Name, Str) -> T fails Mistake) -> T {

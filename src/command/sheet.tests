@@ -1,9 +1,11 @@
+import ./complaints
+
 fn read(text: Str, start: Count = 0) -> List<(Text, Finish)> {
   parse(text, start).map(line => (line.boat.text, line.finish))
 }
 
 fn complaint(text: Str, start: Count = 0) -> Text {
-  _ = parse(text, start) catch bad { return bad.message }
+  _ = parse(text, start) catch bad { return complaints.of_sheet(bad) }
   "accepted"
 }
 
