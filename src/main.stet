@@ -9,7 +9,7 @@ import storage/logbook
 import storage/replay
 
 // No command writes or syncs a file, except through the logbook.
-claim never uses files except [files.read, logbook.create, logbook.update, logbook.load]
+claim never uses files except [files.read, logbook.create, logbook.update_with_note, logbook.load]
 
 // Every race that's logged is one that was just scored.
 claim before logbook.append(_, change) {

@@ -18,7 +18,11 @@ import ./sheet { BadSheet }
 import ./times
 
 // What a command has to say, on standard output and on standard error.
-type Answer { output: Text, warning: Text? = none }
+type Answer { output: Text, warning: Text? }
+
+fn Answer.new(take output: Text, take warning: Text? = none) -> Answer {
+  Answer { output, warning }
+}
 
 data BadName {}
 data BadStart {}
@@ -58,29 +62,27 @@ fn print(output: Str) -> u8 {
 fn perform(command: Command, folder: Path) -> Answer {
   // No command that changes the club reports success unless the log took a change.
   claim if succeeds and is_change(command) {
-    logbook.update returned _ or logbook.create returned _
+    logbook.update_with_note returned _ or logbook.create returned _
   }
 
   // A preview never adds to the log.
   claim if is_preview(command) { logbook.append never called }
 
-  output = match command {
-    :init(chosen) => reports.settings(logbook.create(folder, chosen.over(default_settings)))
+  match command {
+    :init(chosen) => Answer(reports.settings(logbook.create(folder, chosen.over(default_settings))))
     :settings(chosen) => show_or_change_settings(folder, chosen)
     :add(boat, rating) => add_boat(folder, Boat { name: read_name(boat), first_rating: rating })
     :remove(boat) => remove_boat(folder, read_name(boat))
     :rerate(boat, rating) => rerate_boat(folder, read_name(boat), rating)
-    :race(name, file, chosen) => return enter_race(folder, read_name(name), file?.path(), chosen)
+    :race(name, file, chosen) => enter_race(folder, read_name(name), file?.path(), chosen)
     :undo(race) => undo_race(folder, read_name(race))
-    :amend(race, file, chosen) => return amend_race(folder, read_name(race), file?.path(), chosen)
-    :strike(race, chosen) => return correct_race(folder, read_name(race), :strike, chosen.preview)
-    :ratings => reports.ratings(logbook.load(folder))
-    :history(boat) => reports.history(logbook.load(folder), read_name(boat))
-    :races => reports.races(logbook.load(folder))
-    :results(race) => reports.results(logbook.load(folder), read_name(race))
+    :amend(race, file, chosen) => amend_race(folder, read_name(race), file?.path(), chosen)
+    :strike(race, chosen) => correct_race(folder, read_name(race), :strike, chosen.preview)
+    :ratings => Answer(reports.ratings(logbook.load(folder)))
+    :history(boat) => Answer(reports.history(logbook.load(folder), read_name(boat)))
+    :races => Answer(reports.races(logbook.load(folder)))
+    :results(race) => Answer(reports.results(logbook.load(folder), read_name(race)))
   }
-
-  Answer { output }
 }
 
 spec fn is_change(command: Command) -> Bool {
@@ -100,35 +102,35 @@ spec fn is_preview(command: Command) -> Bool {
   }
 }
 
-fn show_or_change_settings(folder: Path, chosen: SettingOptions) -> Text {
-  if chosen is SettingOptions { cap: none, window: none, trim: none } {
-    return reports.settings(logbook.load(folder))
+fn show_or_change_settings(folder: Path, chosen: SettingOptions) -> Answer {
+  state = if chosen is SettingOptions { cap: none, window: none, trim: none } {
+    logbook.load(folder)
+  } else {
+    logbook.update(folder, found => :configure(chosen.over(found.settings)))
   }
 
-  reports.settings(logbook.update(folder, state => :configure(chosen.over(state.settings))))
+  Answer(reports.settings(state))
 }
 
-fn add_boat(folder: Path, boat: Boat) -> Text {
+fn add_boat(folder: Path, boat: Boat) -> Answer {
   _ = logbook.update(folder, _ => :add_boat(boat))
-  "Added {boat.name.text}, rated {boat.first_rating}.\n"
+  Answer("Added {boat.name.text}, rated {boat.first_rating}.\n")
 }
 
-fn remove_boat(folder: Path, boat: Name) -> Text {
+fn remove_boat(folder: Path, boat: Name) -> Answer {
   _ = logbook.update(folder, _ => :remove_boat(boat))
-  "Removed {boat.text}.\n"
+  Answer("Removed {boat.text}.\n")
 }
 
-fn rerate_boat(folder: Path, boat: Name, rating: Rating) -> Text {
+fn rerate_boat(folder: Path, boat: Name, rating: Rating) -> Answer {
   // What's logged is the rerating that was asked for.
   claim before logbook.append(_, change) { change == :rerate(boat, rating) }
 
-  var report = ""
-  _ = logbook.update(folder, found => {
-    report = reports.rerating(found, boat, rating)
-    :rerate(boat, rating)
+  (_, report) = logbook.update_with_note(folder, found => {
+    (:rerate(boat, rating), reports.rerating(found, boat, rating))
   })
 
-  report
+  Answer(report)
 }
 
 fn enter_race(folder: Path, name: Name, file: Path?, chosen: RaceOptions) -> Answer {
@@ -141,14 +143,14 @@ fn enter_race(folder: Path, name: Name, file: Path?, chosen: RaceOptions) -> Ans
 
   // The sheet is read before the club is locked, since someone may be typing it.
   lines = sheet.parse(sheet.read_text(file), start)
-  state = logbook.update(folder, before => :add_race(scoring.score(before.standing(), name, lines)))
-  Answer { output: reports.results(state, name), warning: reports.warning(state, name) }
+  state = logbook.update(folder, found => :add_race(scoring.score(found.standing(), name, lines)))
+  Answer(reports.results(state, name), warning: reports.warning(state, name))
 }
 
 // The race has to be named, so that repeating the command after a crash can't undo a second one.
-fn undo_race(folder: Path, race: Name) -> Text {
+fn undo_race(folder: Path, race: Name) -> Answer {
   state = logbook.update(folder, _ => :undo_race(race))
-  "Undid {race.text}.\n{reports.ratings(state)}"
+  Answer("Undid {race.text}.\n{reports.ratings(state)}")
 }
 
 fn amend_race(folder: Path, race: Name, file: Path?, chosen: AmendOptions) -> Answer {
@@ -165,11 +167,11 @@ fn amend_race(folder: Path, race: Name, file: Path?, chosen: AmendOptions) -> An
   correct_race(folder, race, :amend(amendments), chosen.preview)
 }
 
-fn correct_race(folder: Path, race: Name, request: Request, only_show: Bool) -> Answer {
+fn correct_race(folder: Path, race: Name, request: Request, preview: Bool) -> Answer {
   // Even a preview is refused if the correction can't be worked out.
   claim if succeeds { corrections.work_out returned _ }
 
-  if only_show {
+  if preview {
     found = logbook.load(folder)
     var corrected = copy found
     corrected.apply(:correct(corrections.work_out(found, race, request)))
@@ -177,20 +179,16 @@ fn correct_race(folder: Path, race: Name, request: Request, only_show: Bool) -> 
     return Answer { ..answer, output: "{answer.output}Nothing was saved.\n" }
   }
 
-  var earlier = Club.new()
-  state = logbook.update(folder, found => {
-    earlier = found
-    :correct(corrections.work_out(found, race, request))
+  (state, earlier) = logbook.update_with_note(folder, found => {
+    (:correct(corrections.work_out(found, race, request)), copy found)
   })
 
   correction_answer(earlier, state, race, request)
 }
 
 fn correction_answer(earlier: Club, state: Club, race: Name, request: Request) -> Answer {
-  Answer {
-    output: reports.correction(earlier, state, race, request),
-    warning: if request is :amend(_) { reports.warning(state, race) } else { none },
-  }
+  warning = if request is :amend(_) { reports.warning(state, race) } else { none }
+  Answer(reports.correction(earlier, state, race, request), warning)
 }
 
 fn read_start(given: Text?) -> Count {

@@ -40,6 +40,15 @@ pub fn create(folder: Path, settings: Settings) -> Club {
 // Saves the change that `decide` makes of the club as it stands, and returns the club after it.
 // Other runs wait meanwhile.
 pub fn update<E>(folder: Path, decide: fn(Club) -> Change fails E) -> Club {
+  update_with_note(folder, found => (decide(found), ())).0
+}
+
+// The same, for a caller that has to know something of the club as it was. `decide` returns that
+// as a note beside the change, and it comes back beside the club.
+pub fn update_with_note<Note: Owned, E>(
+  folder: Path,
+  decide: fn(Club) -> (Change, Note) fails E,
+) -> (Club, Note) {
   // Nothing is logged that the club refused, and nothing is reported that wasn't logged.
   claim before append(_, change) {
     Replay.finish returned _
@@ -60,11 +69,11 @@ pub fn update<E>(folder: Path, decide: fn(Club) -> Change fails E) -> Club {
   var log = opening.open(folder, edit replay)
   replayed = replay.changes
   var state = replay.finish()
-  change = decide(state)
+  (change, note) = decide(state)
   state.apply(copy change)
   append(edit log, change)
   count.write(folder, replayed + 1)
-  state
+  (state, note)
 }
 
 // Rebuilds the club. It only changes its files if it has to recover or salvage the log.
