@@ -144,7 +144,7 @@ fn enter_race(folder: Path, name: Name, file: Path?, chosen: RaceOptions) -> Ans
   // The sheet is read before the club is locked, since someone may be typing it.
   lines = sheet.parse(sheet.read_text(file), start)
   state = logbook.update(folder, found => :add_race(scoring.score(found.standing(), name, lines)))
-  Answer(reports.results(state, name), warning: reports.warning(state, name))
+  Answer(reports.results(state, name), warning: reports.wild_time_warning(state, name))
 }
 
 // The race has to be named, so that repeating the command after a crash can't undo a second one.
@@ -187,7 +187,7 @@ fn correct_race(folder: Path, race: Name, request: Request, preview: Bool) -> An
 }
 
 fn correction_answer(earlier: Club, state: Club, race: Name, request: Request) -> Answer {
-  warning = if request is :amend(_) { reports.warning(state, race) } else { none }
+  warning = if request is :amend(_) { reports.wild_time_warning(state, race) } else { none }
   Answer(reports.correction(earlier, state, race, request), warning)
 }
 

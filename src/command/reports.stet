@@ -3,7 +3,9 @@ import unicode
 import rating/arithmetic { Microseconds, Rating }
 import rating/club { Club }
 import rating/corrections { Request }
-import rating/record { Entry, Name, Race }
+import rating/ranking
+import rating/record { Entry, Name }
+import rating/wild_times
 import ./complaints { quoted }
 import ./times
 
@@ -73,41 +75,23 @@ internal fn results(state: Club, name: Name) -> Text {
 
   race = state.race(name)
   var rows: List<List<Text>> = [heading("Boat")]
-  for item in ranked(race) {
+  for item in ranking.of(race) {
     rows.push(entry_row(entrant(state, item.key).text, item.value))
   }
 
   "{race.name.text}: fleet time {time_or_dash(race.fleet_time)}\n{columns(rows)}"
 }
 
-// Returns a warning if the race's longest corrected time is more than three times its shortest.
-internal fn warning(state: Club, name: Name) -> Text? {
+// Returns none if the race's times are plausible.
+internal fn wild_time_warning(state: Club, name: Name) -> Text? {
   claim never panics
-  claim if succeeds { (result is not none) == has_wild_time(state.race(name)) }
-
-  places = ranked(state.race(name))
-  prove every place in places {
-    place.value.corrected_time_fits() and state.boats.has(place.key)
+  claim if succeeds {
+    (result is not none) == wild_times.has_wild_time(state.race(name))
   }
 
-  first = try places.first()
-  last = try places.last_where(item => item.value.finish is :finished(_))
-  if i128(try corrected_time(last.value)) <= 3 * i128(try corrected_time(first.value)) {
-    return none
-  }
-
-  "the corrected time of {quoted(entrant(state, last.key))} is more than three times that of "
-    + "{quoted(entrant(state, first.key))}: check the times and --start"
-}
-
-spec fn has_wild_time(race: Race) -> Bool {
-  any _, slow in race.entries {
-    any _, fast in race.entries {
-      slow.finish is :finished(long)
-        and fast.finish is :finished(short)
-        and long * slow.before > 3 * short * fast.before
-    }
-  }
+  (first, last) = try wild_times.find(state.race(name))
+  "the corrected time of {quoted(entrant(state, last))} is more than three times that of "
+    + "{quoted(entrant(state, first))}: check the times and --start"
 }
 
 // Says what became of the race, and how the current ratings differ from those in `earlier`.
@@ -140,14 +124,6 @@ fn entrant(state: Club, key: Text) -> Name {
   state.boats.get(key)?.name else panic("a boat that has raced is never removed")
 }
 
-fn ranked(race: Race) -> List<MapEntry<Text, Entry>> {
-  race.entries.entry_list().sorted_by(item => rank(item.value))
-}
-
-fn rank(entry: Entry) -> (Bool, Int) {
-  if corrected_time(entry) is some(time) { (false, time) } else { (true, 0) }
-}
-
 fn heading(first: Str) -> List<Text> {
   [first, "Elapsed", "Corrected", "Ratio", "Mean", "Before", "Change", "After"]
 }
@@ -156,7 +132,7 @@ fn entry_row(label: Str, entry: Entry) -> List<Text> {
   [
     label,
     if entry.finish is :finished(elapsed) { times.format(elapsed) } else { "DNF" },
-    time_or_dash(corrected_time(entry)),
+    time_or_dash(ranking.corrected_time(entry)),
     number_or_dash(entry.ratio),
     number_or_dash(entry.mean),
     "{entry.before}",
@@ -171,11 +147,6 @@ fn rerating_row(before: Rating, after: Rating) -> List<Text> {
 
 fn signed(change: Int) -> Text {
   if change > 0 { "+{change}" } else { "{change}" }
-}
-
-fn corrected_time(entry: Entry) -> Microseconds? {
-  :finished(elapsed) = entry.finish else return none
-  arithmetic.corrected_time(elapsed, entry.before) catch _ { panic("it fitted when it was scored") }
 }
 
 fn time_or_dash(time: Microseconds?) -> Text {
