@@ -80,6 +80,8 @@ pub fn outlasts_trim(size: Count, trim: Count) -> Bool {
 pub fn trimmed_mean(values: [Ratio], trim: Count) -> Ratio? {
   claim (result is none) == (values.size <= 2 * trim)
   claim if result is some(mean) { mean == trimmed(values, trim) }
+
+  // This says the same with std's sort, so it would catch a slip in `trimmed`.
   claim if result is some(mean) {
     is_rounded(mean, values.sorted()[trim..values.size - trim].sum(), values.size - 2 * trim)
   }
@@ -155,7 +157,6 @@ pub fn fleet_time(corrected_times: [Microseconds]) -> Microseconds? {
 pub fn ratio_to_fleet(fleet: Microseconds, corrected: Microseconds) -> Ratio fails Overflow {
   claim succeeds == fits(nearest(fleet * unity, corrected))
   claim if succeeds { result == nearest(fleet * unity, corrected) }
-  claim if succeeds { is_rounded(result, fleet * unity, corrected) }
 
   scaled(fleet, unity, corrected)
 }
@@ -165,7 +166,6 @@ pub fn ratio_to_fleet(fleet: Microseconds, corrected: Microseconds) -> Ratio fai
 pub fn restated(ratio: Ratio, rating_then: Rating, rating_now: Rating) -> Ratio fails Overflow {
   claim succeeds == fits(nearest(ratio * rating_then, rating_now))
   claim if succeeds { result == nearest(ratio * rating_then, rating_now) }
-  claim if succeeds { is_rounded(result, ratio * rating_then, rating_now) }
 
   scaled(ratio, rating_then, rating_now)
 }
@@ -185,6 +185,8 @@ pub fn adjusted(rating: Rating, mean: Ratio, cap: Cap) -> Rating fails Overflow 
   // Beating the fleet never eases a boat's handicap, and trailing it never makes it harder.
   claim if succeeds and mean >= unity { result >= rating }
   claim if succeeds and mean <= unity { result <= rating }
+
+  // Short of its limits, the move is the whole product. This would catch a slip in `capped`.
   claim if succeeds and result > 1 and rating - cap < result < rating + cap {
     is_rounded(result, rating * mean, unity)
   }
@@ -199,7 +201,6 @@ fn scaled(value: Count, numerator: Count, denominator: Int) -> Count {
   require denominator >= 1
   claim succeeds == fits(nearest(value * numerator, denominator))
   claim if succeeds { result == nearest(value * numerator, denominator) }
-  claim if succeeds { is_rounded(result, value * numerator, denominator) }
 
   value.mul_div(numerator, denominator, :half_up) else fail Overflow {}
 }

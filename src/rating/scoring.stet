@@ -23,14 +23,7 @@ pub fn score(standing: Standing, name: Name, sheet: [Line]) -> Race
     every line in sheet { result.entries.get(line.boat.key)?.finish == line.finish }
   }
 
-  // The race has no boats but those on the sheet.
-  claim if succeeds {
-    every key, _ in result.entries {
-      any line in sheet { line.boat.key == key }
-    }
-  }
-
-  // It keeps the sheet's order, which breaks ties.
+  // The race has just the sheet's boats, and keeps their order, which breaks ties.
   claim if succeeds {
     result.entries.size == sheet.size
       and every at, line in sheet { result.entries.key_at(at) == line.boat.key }
