@@ -25,16 +25,56 @@ fn refused(message: Str) -> CommandResult {
   CommandResult { exit_code: 1, stderr: "handicap: {message}\n" }
 }
 
-fn with_fleet(scene: fn()) {
-  on_new_machine(() => {
-    for command in ["init", "add Tern 1100000", "add Auk 900000", "add 'Sea Mew' 1000000"] {
-      _ = output(command)
-    }
+// A club for a test to start from.
+data Setup {
+  settings: Text = "",
+  boats: List<Text> = ["Auk 900000", "Tern 1100000"],
+  files: List<(Text, Text)> = [],  // Each one's name and contents.
+  then: List<(Text, Text)> = [],   // Each later command's arguments and input.
+}
 
+fn with_club(setup: Setup, scene: fn()) {
+  on_new_machine(() => {
+    for (file, contents) in setup.files { write_file(file, contents) }
+    _ = output("init {setup.settings}")
+    for boat in setup.boats { _ = output("add {boat}") }
+    for (arguments, input) in setup.then { _ = output(arguments, input) }
     scene()
   })
 }
 
+const uneven_sheet = "Auk,1:15:00\nTern,0:55:00\n"
+
+// Ratings move from the first race.
+const quick_to_move: Setup = Setup { settings: "--cap 20000 --window 2 --trim 0" }
+
+// Week 1 had a cap of 20000, and Week 2 of 5000.
+const two_weeks: Setup = Setup {
+  ..quick_to_move,
+  then: [
+    ("race 'Week 1'", uneven_sheet),
+    ("settings --cap 5000", ""),
+    ("race 'Week 2'", "Auk,1:03:00\nTern,0:54:30\n"),
+  ],
+}
+
+// Week 1 left Auk at 880000 and Tern at 1120000. Auk was then rerated to 950000.
+const auk_rerated: Setup = Setup {
+  ..quick_to_move,
+  then: [("race 'Week 1'", uneven_sheet), ("rerate auk 950000", "")],
+}
+
+// Halfway through race night: one race has moved the ratings, and sheet.csv will move them again.
+const race_night: Setup = Setup {
+  settings: "--trim 0",
+  boats: ["Auk 900000", "Tern 1100000", "Gull 950000"],
+  files: [("sheet.csv", "Auk,1:02:00\nTern,0:56:00\n")],
+  then: [("race first", "Auk,1:05:00\nTern,0:55:00\n")],
+}
+
+const three_boats: Setup = Setup { boats: ["Tern 1100000", "Auk 900000", "'Sea Mew' 1000000"] }
+
+// What `ratings` prints for those three, until a rating moves.
 const first_ratings = """
   Boat      Rating
   Auk       900000
@@ -42,6 +82,40 @@ const first_ratings = """
   Tern     1100000
 
   """
+
+test "a club's first race is entered, previewed with changes, listed and undone" with scenarios {
+  on_new_machine(() => {
+    expect output("init --cap 15000 --trim 0") == "cap 15000, window 5, trim 0\n"
+    expect output("add Tern 1100000") == "Added Tern, rated 1100000.\n"
+    expect output("add Auk 900000") == "Added Auk, rated 900000.\n"
+    expect output("race 'Spring Cup'", "Auk,1:07:00\nTern,0:54:00\n") == """
+      Spring Cup: fleet time 0:59:51
+      Boat  Elapsed  Corrected    Ratio     Mean   Before  Change    After
+      Tern  0:54:00    0:59:24  1007576  1007576  1100000   +8334  1108334
+      Auk   1:07:00    1:00:18   992537   992537   900000   -6717   893283
+
+      """
+    expect output("amend 'spring cup' --preview", "auk,off\nTern,DNF\n") == """
+      Spring Cup: fleet time -
+      Boat  Elapsed  Corrected  Ratio  Mean   Before  Change    After
+      Tern      DNF          -      -     -  1100000       0  1100000
+      Later races scored again: 0
+      Boat      Was  Change      Now
+      Auk    893283   +6717   900000
+      Tern  1108334   -8334  1100000
+      Nothing was saved.
+
+      """
+    expect output("races") == """
+      Race        Boats  Finished  Fleet time
+      Spring Cup      2         2     0:59:51
+
+      """
+    expect output("undo 'Spring Cup'")
+      == "Undid Spring Cup.\nBoat   Rating\nAuk    900000\nTern  1100000\n"
+    expect output("remove Auk") == "Removed Auk.\n"
+  })
+}
 
 test "a club is started once, in its own folder" with scenarios {
   on_new_machine(() => {
@@ -61,7 +135,7 @@ test "starting a club prints nothing on standard error" with scenarios {
 }
 
 test "settings change one at a time, and have to leave something to average" with scenarios {
-  with_fleet(() => {
+  with_club(three_boats, () => {
     expect output("settings --window 8") == "cap 20000, window 8, trim 1\n"
     expect output("settings --trim 2") == "cap 20000, window 8, trim 2\n"
     expect run_command("settings --trim 4")
@@ -71,7 +145,7 @@ test "settings change one at a time, and have to leave something to average" wit
 }
 
 test "boats are added, listed by name and removed" with scenarios {
-  with_fleet(() => {
+  with_club(three_boats, () => {
     expect output("add Gull 950") == "Added Gull, rated 950.\n"
     expect run_command("add gull 950000") == refused(`there's already a boat called "Gull"`)
     expect output("remove Gull") == "Removed Gull.\n"
@@ -82,7 +156,7 @@ test "boats are added, listed by name and removed" with scenarios {
 }
 
 test "a number that's out of range is a mistake in the command line" with scenarios {
-  with_fleet(() => {
+  with_club(three_boats, () => {
     for command in ["add Gull 0", "add Gull 0.95", "settings --cap -1", "settings --trim -1"] {
       expect run_command(command).exit_code == 2
     }
@@ -92,7 +166,7 @@ test "a number that's out of range is a mistake in the command line" with scenar
 const week_sheet = "Tern,0:55:00\nSea Mew,DNF\nAuk,1:05:00\n"
 
 test "ratings move from a boat's third ratio" with scenarios {
-  with_fleet(() => {
+  with_club(three_boats, () => {
     expect output("race 'Week 1'", week_sheet) == """
       Week 1: fleet time 0:59:30
       Boat     Elapsed  Corrected    Ratio  Mean   Before  Change    After
@@ -117,7 +191,7 @@ test "ratings move from a boat's third ratio" with scenarios {
 
 test "results go by corrected time, with ties in the sheet's order and non-finishers last"
     with scenarios {
-  with_fleet(() => {
+  with_club(three_boats, () => {
     _ = output("add Gull 950000")
     _ = output("add Skua 800000")
     printed =
@@ -127,7 +201,7 @@ test "results go by corrected time, with ties in the sheet's order and non-finis
 }
 
 test "a sheet with a mistake is refused whole" with scenarios {
-  with_fleet(() => {
+  with_club(three_boats, () => {
     expect run_command("race one", input: "Auk,1:00:00\nGull,DNF")
       == refused(`there's no boat called "Gull"`)
     expect run_command("race one", input: "Auk,1:00:00\nauk,DNF")
@@ -153,7 +227,7 @@ fn race_weeks(count: Int) {
 }
 
 test "a boat's history shows each of its races" with scenarios {
-  with_fleet(() => {
+  with_club(three_boats, () => {
     race_weeks(3)
     _ = output("race Gale", "Auk,DNF\nTern,0:50:00")
     _ = output("race Match", "Sea Mew,1:00:00\nTern,1:00:00")
@@ -172,7 +246,7 @@ test "a boat's history shows each of its races" with scenarios {
 
 test "races are listed, and their results stay as they were when the settings change"
     with scenarios {
-  with_fleet(() => {
+  with_club(three_boats, () => {
     race_weeks(2)
     printed = output("race Cup", week_sheet)
     _ = output("settings --cap 1 --trim 0")
@@ -188,7 +262,7 @@ test "races are listed, and their results stay as they were when the settings ch
 }
 
 test "an undone race leaves no mark on the ratings, or on later races" with scenarios {
-  with_fleet(() => {
+  with_club(three_boats, () => {
     race_weeks(2)
     history = output("history Auk")
     printed = output("race Cup", week_sheet)
@@ -203,7 +277,7 @@ test "an undone race leaves no mark on the ratings, or on later races" with scen
 }
 
 test "only the latest race can be undone" with scenarios {
-  with_fleet(() => {
+  with_club(three_boats, () => {
     race_weeks(2)
     expect run_command("undo 'Week 1'") == refused(
       `later races were scored after "Week 1", up to "Week 2": use amend to mend its times, or `
@@ -212,22 +286,8 @@ test "only the latest race can be undone" with scenarios {
   })
 }
 
-// Week 1 had a cap of 20000, and Week 2 of 5000.
-fn after_two_weeks(scene: fn()) {
-  on_new_machine(() => {
-    for command in ["init --cap 20000 --window 2 --trim 0", "add Auk 900000", "add Tern 1100000"] {
-      _ = output(command)
-    }
-
-    _ = output("race 'Week 1'", "Auk,1:15:00\nTern,0:55:00\n")
-    _ = output("settings --cap 5000")
-    _ = output("race 'Week 2'", "Auk,1:03:00\nTern,0:54:30\n")
-    scene()
-  })
-}
-
 test "the races after a struck one are scored again under their own settings" with scenarios {
-  after_two_weeks(() => {
+  with_club(two_weeks, () => {
     _ = output("settings --cap 7 --window 9 --trim 4")
     expect output("strike 'WEEK 1'") == """
       Struck Week 1.
@@ -244,7 +304,7 @@ test "the races after a struck one are scored again under their own settings" wi
 }
 
 test "striking a race frees its name, and a boat that had no other" with scenarios {
-  with_fleet(() => {
+  with_club(three_boats, () => {
     race_weeks(1)
     _ = output("race Match", "Auk,1:00:00\nTern,1:00:00")
     expect output("strike 'Week 1'")
@@ -257,7 +317,7 @@ test "striking a race frees its name, and a boat that had no other" with scenari
 }
 
 test "only the boats whose current rating changed are listed" with scenarios {
-  with_fleet(() => {
+  with_club(three_boats, () => {
     race_weeks(3)
     expect output("strike 'Week 3'") == """
       Struck Week 3.
@@ -271,7 +331,7 @@ test "only the boats whose current rating changed are listed" with scenarios {
 }
 
 test "an amended race and those after it are scored again, and can then be struck" with scenarios {
-  after_two_weeks(() => {
+  with_club(two_weeks, () => {
     write_file("fix.csv", "auk,19:35:00\n")
     results = """
       Week 1: fleet time 0:59:30
@@ -330,7 +390,7 @@ table Mistake  | race: Str | sheet: Str                 | message: Str {
 }
 
 test "an amendment with a mistake is refused whole" with scenarios {
-  with_fleet(() => {
+  with_club(three_boats, () => {
     printed = output("race one", "Auk,1:05:00\nTern,0:55:00")
     for mistake in Mistake.all {
       for command in ["amend {mistake.race}", "amend {mistake.race} --preview"] {
@@ -347,7 +407,7 @@ test "an amendment with a mistake is refused whole" with scenarios {
 }
 
 test "a correction is refused if a later race's numbers would grow too large" with scenarios {
-  after_two_weeks(() => {
+  with_club(two_weeks, () => {
     // This time fits at Auk's 885000, but not at the 900000 or more that the corrections lead to.
     _ = output("race Passage", "Auk,2880000000:00:00")
     earlier = output("history Auk")
@@ -363,7 +423,7 @@ fn club_files() -> List<List<u8>?> {
 }
 
 test "a preview prints what the command would, and changes no file" with scenarios {
-  after_two_weeks(() => {
+  with_club(two_weeks, () => {
     write_file("fix.csv", "auk,19:35:00\n")
     command = each("strike 'Week 1'", "amend 'Week 1' fix.csv --start 18:30:00")
     earlier = club_files()
@@ -372,18 +432,6 @@ test "a preview prints what the command would, and changes no file" with scenari
     expect club_files() == earlier
     expect previewed == "{output(command)}Nothing was saved.\n"
     expect club_files() != earlier
-  })
-}
-
-// Week 1 left Auk at 880000 and Tern at 1120000. Auk was then rerated to 950000.
-fn after_a_rerating(scene: fn()) {
-  on_new_machine(() => {
-    expect output("init --cap 20000 --window 2 --trim 0") == "cap 20000, window 2, trim 0\n"
-    expect output("add Auk 900000") == "Added Auk, rated 900000.\n"
-    expect output("add Tern 1100000") == "Added Tern, rated 1100000.\n"
-    expect output("race 'Week 1'", "Auk,1:15:00\nTern,0:55:00\n") == first_week
-    expect output("rerate auk 950000") == "Rerated Auk from 880000 to 950000.\n"
-    scene()
   })
 }
 
@@ -398,7 +446,12 @@ const first_week = """
 const second_sheet = "Auk,1:00:00\nTern,0:52:00\n"
 
 test "a rerated boat goes on from its new rating, without its earlier ratios" with scenarios {
-  after_a_rerating(() => {
+  on_new_machine(() => {
+    expect output("init --cap 20000 --window 2 --trim 0") == "cap 20000, window 2, trim 0\n"
+    expect output("add Auk 900000") == "Added Auk, rated 900000.\n"
+    expect output("add Tern 1100000") == "Added Tern, rated 1100000.\n"
+    expect output("race 'Week 1'", uneven_sheet) == first_week
+    expect output("rerate auk 950000") == "Rerated Auk from 880000 to 950000.\n"
     expect run_command("rerate Gull 950000") == refused(`there's no boat called "Gull"`)
     expect output("race 'Week 2'", second_sheet) == """
       Week 2: fleet time 0:57:37
@@ -422,7 +475,7 @@ test "a rerated boat goes on from its new rating, without its earlier ratios" wi
 
 test "a boat with no races can be rerated, even to the same rating, and then removed"
     with scenarios {
-  with_fleet(() => {
+  with_club(three_boats, () => {
     expect output("rerate Auk 900000") == "Rerated Auk from 900000 to 900000.\n"
     _ = output("race Match", "Tern,1:00:00")
     _ = output("rerate Auk 1")
@@ -440,7 +493,7 @@ test "a boat with no races can be rerated, even to the same rating, and then rem
 }
 
 test "rerate refuses a name or a rating just as add does" with scenarios {
-  with_fleet(() => {
+  with_club(three_boats, () => {
     for operands in ["Auk 0", "Auk -5", "Auk 0.95", "Auk 9223372036854775808", "Auk", "' ' 1"] {
       added = run_command("add {operands}")
       expect run_command("rerate {operands}")
@@ -453,7 +506,7 @@ test "rerate refuses a name or a rating just as add does" with scenarios {
 
 test "a correction before a rerating changes what the boat was rerated from, and not to"
     with scenarios {
-  after_a_rerating(() => {
+  with_club(auk_rerated, () => {
     _ = output("race 'Week 2'", second_sheet)
     _ = output("amend 'Week 1'", "Auk,1:05:00")
     expect output("history Auk").lines()[3]
@@ -470,7 +523,7 @@ test "a correction before a rerating changes what the boat was rerated from, and
 }
 
 test "a race that a rerating follows can't be undone, but can be struck" with scenarios {
-  after_a_rerating(() => {
+  with_club(auk_rerated, () => {
     _ = output("race 'Week 2'", second_sheet)
     expect output("undo 'Week 2'") == "Undid Week 2.\nBoat   Rating\nAuk    950000\nTern  1120000\n"
     expect run_command("undo 'week 1'") == refused(
@@ -483,18 +536,9 @@ test "a race that a rerating follows can't be undone, but can be struck" with sc
   })
 }
 
-const uneven_sheet = "Auk,1:15:00\nTern,0:55:00\n"
-
-fn with_auk_and_tern(settings: Str, scene: fn()) {
-  on_new_machine(() => {
-    for command in ["init {settings}", "add Auk 900000", "add Tern 1100000"] { _ = output(command) }
-    scene()
-  })
-}
-
 test "undo's advice after a rerating mends a time, and leaves the rerating standing"
     with scenarios {
-  with_auk_and_tern("--trim 0", () => {
+  with_club(Setup { settings: "--trim 0" }, () => {
     _ = output("race W1", "Auk,1:51:00\nTern,0:55:00\n")
     _ = output("rerate Auk 1050000")
     expect run_command("undo W1") == refused(
@@ -514,7 +558,7 @@ fn warning(first: Str, last: Str) -> Text {
 
 test "a clock time without --start, or minutes typed as hours, is saved with a warning"
     with scenarios {
-  with_auk_and_tern("--cap 20000 --window 2 --trim 0", () => {
+  with_club(quick_to_move, () => {
     expect run_command("race W1 --start 18:30:00", input: "Auk,19:35:00\nTern,19:25:00\n")
       == CommandResult {
         stdout: """
@@ -556,11 +600,7 @@ test "a clock time without --start, or minutes typed as hours, is saved with a w
 }
 
 test "exactly three times gets no warning, and a microsecond more does" with scenarios {
-  on_new_machine(() => {
-    for command in ["init", "add a 1000000", "add b 3000000", "add c 3000001"] {
-      _ = output(command)
-    }
-
+  with_club(Setup { boats: ["a 1000000", "b 3000000", "c 3000001"] }, () => {
     expect remarks("race one", "a,0:00:01\nb,0:00:01") == ""
     expect remarks("race two", "a,0:00:01\nc,0:00:01") == warning("a", "c")
 
@@ -590,7 +630,7 @@ test "a warning names the first and last finishers in the results, and only judg
 
 test "a warning is still given if the output is lost, and leaves that exit code alone"
     with scenarios {
-  with_auk_and_tern("", () => {
+  with_club(Setup {}, () => {
     write_file("sheet.csv", "Auk,1:00:00\nTern,55:00:00\n")
     process = start_command("race W1 sheet.csv")
     process.close_output()
@@ -600,7 +640,7 @@ test "a warning is still given if the output is lost, and leaves that exit code 
 }
 
 // The log's two files in base 64, as the program wrote them before it had corrections. They hold
-// the club of `after_two_weeks`, with the cap then set to 1.
+// the club of `two_weeks`, with the cap then set to 1.
 const older_log = """
   CjIxODQyMTM0OTYgMSAKCjEyMjQ0Nzk4NjIgMTUgwfu7IYOvFl1Oz1cCABkgTgoKMzQ1MjI1MjIyMiA0NyDBA+CCeDDfMBqg
   uw2CeaDY80NhdWtDQXVrCgo5NjIxMjAxMjIgODggwQPggngw3zAa4MgQgnmg2PNEdGVybkRUZXJuCgoyMDEzNTAwMjc4IDEz
@@ -641,19 +681,6 @@ test "races that were saved before there were corrections have their own setting
   })
 }
 
-// Halfway through race night: one race has moved the ratings, and sheet.csv will move them again.
-fn on_race_night(scene: fn()) {
-  on_new_machine(() => {
-    write_file("sheet.csv", "Auk,1:02:00\nTern,0:56:00\n")
-    for command in ["init --trim 0", "add Auk 900000", "add Tern 1100000", "add Gull 950000"] {
-      _ = output(command)
-    }
-
-    _ = output("race first", "Auk,1:05:00\nTern,0:55:00\n")
-    scene()
-  })
-}
-
 const whole_record: List<Text> = ["settings", "ratings", "history Auk"]
 
 table Write | arguments: Str {
@@ -668,7 +695,7 @@ test "through a kill, a power loss or a failing disk, a change is saved whole or
     with scenarios {
   set_time_limit(120s)
   write = each(Write.all)
-  on_race_night(() => check_all_or_nothing(write.arguments, reads: whole_record))
+  with_club(race_night, () => check_all_or_nothing(write.arguments, reads: whole_record))
 }
 
 const both_weeks: List<Text> = ["ratings", "races", "history Auk"]
@@ -677,7 +704,7 @@ test "through a kill, a power loss or a failing disk, a correction is saved whol
     with scenarios {
   set_time_limit(120s)
   command = each("amend 'Week 1' fix.csv", "strike 'Week 1'")
-  after_two_weeks(() => {
+  with_club(two_weeks, () => {
     write_file("fix.csv", "Auk,1:05:00")
     check_all_or_nothing(command, reads: both_weeks)
   })
@@ -686,7 +713,7 @@ test "through a kill, a power loss or a failing disk, a correction is saved whol
 test "a correction beside another command acts as if one ran after the other" with scenarios {
   set_time_limit(120s)
   other = each("race 'Week 3' fix.csv", "strike 'Week 1'", "strike 'Week 2' --preview")
-  after_two_weeks(() => {
+  with_club(two_weeks, () => {
     write_file("fix.csv", "Auk,1:05:00\nTern,0:56:00")
     check_concurrent("amend 'Week 1' fix.csv", other, reads: both_weeks)
   })
@@ -695,13 +722,13 @@ test "a correction beside another command acts as if one ran after the other" wi
 test "through a kill, a power loss or a failing disk, a rerating is saved whole or not at all"
     with scenarios {
   set_time_limit(120s)
-  on_race_night(() => check_all_or_nothing("rerate Auk 950000", reads: whole_record))
+  with_club(race_night, () => check_all_or_nothing("rerate Auk 950000", reads: whole_record))
 }
 
 test "a rerating beside another command acts as if one ran after the other" with scenarios {
   set_time_limit(120s)
   other = each("race second sheet.csv", "undo first", "strike first", "rerate Auk 800000")
-  on_race_night(() => check_concurrent("rerate Auk 950000", other, reads: whole_record))
+  with_club(race_night, () => check_concurrent("rerate Auk 950000", other, reads: whole_record))
 }
 
 test "a crash while a club is started leaves it started or not" with scenarios {
@@ -709,7 +736,7 @@ test "a crash while a club is started leaves it started or not" with scenarios {
 }
 
 test "every race that was reported survives a power loss" with scenarios {
-  on_race_night(() => {
+  with_club(race_night, () => {
     earlier = output("ratings")
     printed = output("race second sheet.csv")
     ratings = output("ratings")
@@ -720,7 +747,7 @@ test "every race that was reported survives a power loss" with scenarios {
 }
 
 test "a log that has lost its last race is reported, and isn't shown or added to" with scenarios {
-  on_race_night(() => {
+  with_club(race_night, () => {
     earlier = read_file_bytes("data/club.0") else panic("that's the log")
     _ = output("race second sheet.csv")
     write_file("data/club.0", earlier)
@@ -743,7 +770,7 @@ fn cut_log(size: Size) {
 // By the 17th race, the log has moved to its other file.
 test "removing the count goes on with the races that are whole in a log that was cut"
     with scenarios {
-  with_auk_and_tern("", () => {
+  with_club(Setup {}, () => {
     var whole = ""
     for week in 1..=each(16, 17) {
       _ = output("race W{week}", uneven_sheet)
@@ -767,7 +794,7 @@ test "removing the count goes on with the races that are whole in a log that was
 
 // The log has moved, and has then been cut in W2. Its count is gone.
 fn after_a_cut(scene: fn()) {
-  with_auk_and_tern("", () => {
+  with_club(Setup {}, () => {
     write_file("sheet.csv", uneven_sheet)
     for week in 1..=17 { _ = output("race W{week} sheet.csv") }
     cut_log(350)
@@ -796,7 +823,7 @@ test "commands that both have to salvage a cut log take turns" with scenarios {
 }
 
 test "a report reads a club that has lost only its smaller file" with scenarios {
-  on_race_night(() => {
+  with_club(race_night, () => {
     ratings = output("ratings")
     remove_file(log_files_by_size()[0])
     expect run_command("ratings") == CommandResult { stdout: ratings }
@@ -812,7 +839,7 @@ test "a race entered beside another command acts as if one ran after the other" 
     "settings --cap 100",
     "ratings",
   )
-  on_race_night(() => {
+  with_club(race_night, () => {
     if each(true, false) {
       check_concurrent("race second sheet.csv", other, reads: whole_record)
     } else {
@@ -825,7 +852,7 @@ test "reports that both have to recover the log take turns, with each other or w
     with scenarios {
   set_time_limit(120s)
   other = each("races", "race second sheet.csv")
-  on_race_night(() => {
+  with_club(race_night, () => {
     remove_file("data/club.count")
     check_concurrent("ratings", other, reads: whole_record)
   })
@@ -836,7 +863,7 @@ test "only one of two clubs started at once is kept" with scenarios {
 }
 
 test "a full disk is reported, and the race can be entered once there's room" with scenarios {
-  on_race_night(() => {
+  with_club(race_night, () => {
     ratings = output("ratings")
     set_disk_fault(:full)
     failed = run_command("race second sheet.csv")
@@ -852,7 +879,7 @@ test "a race whose own sync fails is reported as in doubt, and counts once if it
     with scenarios {
   var last_complaint = "", was_saved = false, good_syncs = 0
   while not was_saved {
-    on_race_night(() => {
+    with_club(race_night, () => {
       set_disk_fault(:error_after(good_syncs), optional: true)
       entered = run_command("race second sheet.csv")
       set_disk_fault(:ok)
@@ -875,7 +902,7 @@ test "a race whose own sync fails is reported as in doubt, and counts once if it
 }
 
 test "a race whose output is lost is still saved, and the exit code says so" with scenarios {
-  on_race_night(() => {
+  with_club(race_night, () => {
     process = start_command("race second sheet.csv")
     process.close_output()
     expect process.wait_for_exit(1m) == 4
