@@ -5,10 +5,10 @@ import server/scenarios {
   run_command, set_disk_fault, start_command, write_file,
 }
 
-fn on_new_machine(scene: fn()) { scenarios.run(main, autostart: false, scene) }
+pub fn on_new_machine(scene: fn()) { scenarios.run(main, autostart: false, scene) }
 
 // Runs a command that has to succeed with nothing to remark on, and returns what it printed.
-fn output(arguments: Str, input: Str = "") -> Text {
+pub fn output(arguments: Str, input: Str = "") -> Text {
   result = run_command(arguments, input: input)
   expect result.exit_code == 0 and result.stderr == ""
   result.stdout
@@ -23,6 +23,12 @@ fn remarks(arguments: Str, input: Str = "") -> Text {
 
 fn refused(message: Str) -> CommandResult {
   CommandResult { exit_code: 1, stderr: "handicap: {message}\n" }
+}
+
+// What's printed on standard error for a wild time.
+pub fn warning(first: Str, last: Str) -> Text {
+  "handicap: warning: the corrected time of \"{last}\" is more than three times that of \"{first}\": "
+    + "check the times and --start\n"
 }
 
 // A club for a test to start from.
@@ -551,11 +557,6 @@ test "undo's advice after a rerating mends a time, and leaves the rerating stand
   })
 }
 
-fn warning(first: Str, last: Str) -> Text {
-  "handicap: warning: the corrected time of \"{last}\" is more than three times that of \"{first}\": "
-    + "check the times and --start\n"
-}
-
 test "a clock time without --start, or minutes typed as hours, is saved with a warning"
     with scenarios {
   with_club(quick_to_move, () => {
@@ -907,286 +908,5 @@ test "a race whose output is lost is still saved, and the exit code says so" wit
     process.close_output()
     expect process.wait_for_exit(1m) == 4
     expect output("races").contains("second")
-  })
-}
-
-// A plain model, which shares no code with the program. It keeps only the reratings, and the sheets
-// as they should have been, and works out the ratings from the first race on.
-type ModelBoat { rating: Int, past: List<(Int, Int)> = [] }  // Each ratio, with its rating then.
-type ModelRules { cap: Int = 20_000, trim: Int = 1, window: Int = 5 }
-
-type Outing = absent | retired | near(u8) | far(u16)
-type ModelRace { name: Text, rules: ModelRules, sheet: List<(Int, Outing)> }  // By boat number.
-type Event = raced(ModelRace) | rerated(boat: Int, rating: Int)
-type Small = Int where 0 <= it <= 2
-type Guess = Int where 1 <= it <= 2_000_000  // Any larger, and the model's own sums could overflow.
-
-type Step =
-  | race([Outing; 4])
-  | series([Outing; 4], [Outing; 4], [Outing; 4])
-  | undo
-  | amend(which: u8, changes: [Outing?; 4], is_backward: Bool)  // An absent boat is OFF.
-  | strike(which: u8)
-  | rerate(which: u8, rating: Guess?)  // With none, it's the rating that the boat has.
-  | rules(cap: u16, trim: Small, spare: Small)
-
-fn seconds_of(outing: Outing) -> Int? {
-  match outing {
-    :near(extra) => 3600 + Int(extra)
-    :far(extra) => 1 + Int(extra)
-    :absent | :retired => none
-  }
-}
-
-fn nearest(dividend: i128, divisor: i128) -> Int {
-  Int(dividend / divisor) + if 2 * (dividend % divisor) >= divisor { 1 } else { 0 }
-}
-
-fn mean_without_extremes(take values: List<Int>, trim: Int) -> Int {
-  for _ in 0..trim {
-    _ = values.remove(values.find_min_by(value => value) else panic("there are enough"))
-    _ = values.remove(values.find_max_by(value => value) else panic("there are enough"))
-  }
-
-  nearest(values.sum(), values.size)
-}
-
-fn model_race(
-  take fleet: List<ModelBoat>,
-  outings: [Outing],
-  rules: ModelRules,
-) -> List<ModelBoat> {
-  var corrected = List<Int>()
-  for at, boat in fleet {
-    if seconds_of(outings[at]) is some(seconds) { corrected.push(seconds * boat.rating) }
-  }
-
-  if corrected.size < 2 { return fleet }
-  median = mean_without_extremes(corrected, (corrected.size - 1) / 2)
-  for at in 0..fleet.size {
-    seconds = seconds_of(outings[at]) else continue
-    rating = fleet[at].rating
-    fleet[at].past.push((nearest(i128(median) * 1_000_000, seconds * rating), rating))
-    recent = fleet[at].past.last_items(rules.window)
-      .map(((ratio, then)) => nearest(i128(ratio) * then, rating))
-    if recent.size <= 2 * rules.trim { continue }
-    wanted = nearest(i128(rating) * mean_without_extremes(recent, rules.trim), 1_000_000)
-    fleet[at].rating = max(min(wanted, rating + rules.cap), max(rating - rules.cap, 1))
-  }
-
-  fleet
-}
-
-const model_ratings = [950_000, 1_000_000, 1_000_000, 1_020_000]
-
-fn ratings_after(events: [Event]) -> List<Int> {
-  var fleet = model_ratings.map(rating => ModelBoat { rating })
-  for event in events {
-    match event {
-      :raced(race) => {
-        var outings = List.filled(fleet.size, Outing.absent)
-        for (boat, outing) in race.sheet { outings[boat] = outing }
-        fleet = model_race(fleet, outings, race.rules)
-      }
-      :rerated(boat, rating) => fleet[boat] = ModelBoat { rating }
-    }
-  }
-
-  fleet.map(boat => boat.rating)
-}
-
-// Returns one of the races, with its place among the events, or none if there aren't any.
-fn pick_race(events: [Event], which: Int) -> (Int, ModelRace)? {
-  var races = List<(Int, ModelRace)>()
-  for at, event in events {
-    if event is :raced(race) { races.push((at, race)) }
-  }
-
-  if races.is_empty() { none } else { races[which.floor_mod(races.size)] }
-}
-
-fn sheet_text(sheet: [(Int, Outing)]) -> Text {
-  var text = ""
-  for (boat, outing) in sheet {
-    result = if seconds_of(outing) is some(time) {
-      "{time / 3600}:{(time % 3600 / 60).zero_pad(2)}:{(time % 60).zero_pad(2)}"
-    } else if outing is :retired {
-      "DNF"
-    } else {
-      "OFF"
-    }
-
-    text.add("b{boat},{result}\n")
-  }
-
-  text
-}
-
-fn start_model_club(folder: Str) {
-  _ = output("--data {folder} init")
-  for at, rating in model_ratings { _ = output("--data {folder} add b{at} {rating}") }
-}
-
-fn set_rules(folder: Str, rules: ModelRules) {
-  _ = output(
-    "--data {folder} settings --cap {rules.cap} --trim {rules.trim} --window {rules.window}"
-  )
-}
-
-// What `race` or `amend` says on standard error, of a sheet that comes after those events.
-fn model_warning(earlier: [Event], sheet: [(Int, Outing)]) -> Text {
-  ratings = ratings_after(earlier)
-  var first: (Int, Int)? = none, last: (Int, Int)? = none  // A boat, and its corrected time.
-  for (boat, outing) in sheet {
-    time = (seconds_of(outing) else continue) * ratings[boat]
-    if first is not some(best) or time < best.1 { first = (boat, time) }
-    if last is not some(worst) or time >= worst.1 { last = (boat, time) }
-  }
-
-  if first is some(best) and last is some(worst) and worst.1 > 3 * best.1 {
-    warning("b{best.0}", "b{worst.0}")
-  } else {
-    ""
-  }
-}
-
-// Enters the race in the program and in the model, unless nobody came. It takes the first name
-// that's free, so the names of struck races are used again.
-fn race_both(edit events: List<Event>, outings: [Outing], rules: ModelRules) {
-  var sheet = List<(Int, Outing)>(), number = 0
-  for boat, outing in outings {
-    if outing is not :absent { sheet.push((boat, outing)) }
-  }
-
-  if sheet.is_empty() { return }
-  while events.any(event => event is :raced(race) and race.name == "r{number}") { number += 1 }
-  entered = run_command("race r{number}", input: sheet_text(sheet))
-  expect entered.exit_code == 0 and entered.stderr == model_warning(events, sheet)
-  events.push(:raced(ModelRace { name: "r{number}", rules, sheet }))
-}
-
-// Whatever stops an undo, the secretary is offered both ways on that need no sheet typed again.
-fn refused_undo(race: Str) -> Text {
-  refusal = run_command("undo {race}")
-  expect refusal.exit_code == 1
-  expect refusal.stderr.contains("use amend to mend its times, or strike to remove it for good")
-  refusal.stderr
-}
-
-// An undo has to be of the latest race, and put every rating back, or else be refused.
-fn undo_both(edit events: List<Event>) {
-  (at, latest) = pick_race(events, -1) else return
-  for event in events[..at] {
-    if event is :raced(earlier) { _ = refused_undo(earlier.name) }
-  }
-
-  var left = copy events
-  _ = left.remove(at)
-  if ratings_after(left) == ratings_after(events[..at]) {
-    _ = output("undo {latest.name}")
-    events = left
-  } else {
-    expect refused_undo(latest.name).contains("entered again comes after the rerating")
-  }
-}
-
-fn rerate_both(edit events: List<Event>, boat: Int, given: Int?) {
-  was = ratings_after(events)[boat]
-  rating = given else was
-  expect output("rerate b{boat} {rating}") == "Rerated b{boat} from {was} to {rating}.\n"
-  events.push(:rerated(boat, rating))
-}
-
-fn amend_both(edit race: ModelRace, earlier: [Event], changes: [Outing?], is_backward: Bool) {
-  var lines = List<(Int, Outing)>(), sheet = copy race.sheet
-  for boat, change in changes {
-    if change is some(outing) { lines.push((boat, outing)) }
-  }
-
-  if is_backward { lines.reverse() }
-  for line in lines {
-    if sheet.find_where(had => had.0 == line.0) is some(at) {
-      sheet[at] = line
-    } else {
-      sheet.push(line)
-    }
-  }
-
-  sheet.retain(line => line.1 is not :absent)
-  is_refused = lines.is_empty() or sheet.is_empty()
-  amended = run_command("amend {race.name}", input: sheet_text(lines))
-  expect amended.exit_code == if is_refused { 1 } else { 0 }
-  if is_refused { return }
-  expect amended.stderr == model_warning(earlier, sheet)
-  race.sheet = sheet
-}
-
-// Takes the program and the model through the steps, and compares their ratings after each. Returns
-// the races and reratings that are left.
-fn follow(steps: [Step]) -> List<Event> {
-  var events = List<Event>(), rules = ModelRules {}
-  start_model_club("data")
-  for step in steps {
-    match step {
-      :race(outings) => race_both(edit events, outings, rules)
-      :series(a, b, c) => for outings in [a, b, c] { race_both(edit events, outings, rules) }
-      :undo => undo_both(edit events)
-      :amend(which, changes, is_backward) => if pick_race(events, which) is some((at, race)) {
-        var amended = copy race
-        amend_both(edit amended, events[..at], changes, is_backward)
-        events[at] = :raced(amended)
-      }
-      :strike(which) => if pick_race(events, which) is some((at, struck)) {
-        _ = events.remove(at)
-        expect run_command("strike {struck.name}") is CommandResult { exit_code: 0, stderr: "", .. }
-      }
-      :rerate(which, rating) => rerate_both(edit events, Int(which) % model_ratings.size, rating)
-      :rules(cap, trim, spare) => {
-        rules = ModelRules { cap, trim, window: 2 * trim + 1 + spare }
-        set_rules("data", rules)
-      }
-    }
-
-    expect output("ratings").words().filter_map(word => word.to_int()) == ratings_after(events)
-  }
-
-  events
-}
-
-test "the printed ratings and warnings match a plain model" (steps: List<Step>) with scenarios {
-  set_time_limit(120s)
-  on_new_machine(() => { _ = follow(steps) })
-}
-
-// Every run starts with races under three sets of rules, so that a correction has some to cross.
-fn opening() -> List<Step> {
-  a: [Outing; 4] = [:near(0), :near(200), :near(200), :retired]
-  b: [Outing; 4] = [:near(250), :absent, :near(10), :near(90)]
-  [:series(a, b, a), :rules(3000, 0, 1), :race(b), :rules(9000, 1, 1), :race(a)]
-}
-
-test "a corrected record reads just like one whose sheets were right all along" (steps: List<Step>)
-    with scenarios {
-  set_time_limit(120s)
-  on_new_machine(() => {
-    events = follow(opening() + steps)
-    start_model_club("right")
-    for at, event in events {
-      match event {
-        :raced(race) => {
-          set_rules("right", race.rules)
-          expect run_command("--data right race {race.name}", input: sheet_text(race.sheet))
-            == CommandResult {
-              stdout: output("results {race.name}"),
-              stderr: model_warning(events[..at], race.sheet),
-            }
-        }
-        :rerated(boat, rating) => _ = output("--data right rerate b{boat} {rating}")
-      }
-    }
-
-    for report in ["ratings", "races", "history b0", "history b1", "history b2", "history b3"] {
-      expect output("--data right {report}") == output(report)
-    }
   })
 }
