@@ -1,9 +1,5 @@
 // These tests run the real main on a simulated machine.
-import codec
-import server/scenarios {
-  CommandResult, check_all_or_nothing, check_concurrent, power_loss, read_file_bytes, remove_file,
-  run_command, set_disk_fault, start_command, write_file,
-}
+import server/scenarios { CommandResult, read_file_bytes, run_command, start_command, write_file }
 
 pub fn on_new_machine(scene: fn()) { scenarios.run(main, autostart: false, scene) }
 
@@ -15,7 +11,7 @@ pub fn output(arguments: Str, input: Str = "") -> Text {
 }
 
 // Returns what the command printed on standard error. It has to succeed.
-fn remarks(arguments: Str, input: Str = "") -> Text {
+pub fn remarks(arguments: Str, input: Str = "") -> Text {
   result = run_command(arguments, input: input)
   expect result.exit_code == 0
   result.stderr
@@ -32,14 +28,14 @@ pub fn warning(first: Str, last: Str) -> Text {
 }
 
 // A club for a test to start from.
-data Setup {
+pub data Setup {
   settings: Text = "",
   boats: List<Text> = ["Auk 900000", "Tern 1100000"],
   files: List<(Text, Text)> = [],  // Each one's name and contents.
   then: List<(Text, Text)> = [],   // Each later command's arguments and input.
 }
 
-fn with_club(setup: Setup, scene: fn()) {
+pub fn with_club(setup: Setup, scene: fn()) {
   on_new_machine(() => {
     for (file, contents) in setup.files { write_file(file, contents) }
     _ = output("init {setup.settings}")
@@ -49,13 +45,13 @@ fn with_club(setup: Setup, scene: fn()) {
   })
 }
 
-const uneven_sheet = "Auk,1:15:00\nTern,0:55:00\n"
+pub const uneven_sheet = "Auk,1:15:00\nTern,0:55:00\n"
 
 // Ratings move from the first race.
 const quick_to_move: Setup = Setup { settings: "--cap 20000 --window 2 --trim 0" }
 
 // Week 1 had a cap of 20000, and Week 2 of 5000.
-const two_weeks: Setup = Setup {
+pub const two_weeks: Setup = Setup {
   ..quick_to_move,
   then: [
     ("race 'Week 1'", uneven_sheet),
@@ -71,12 +67,16 @@ const auk_rerated: Setup = Setup {
 }
 
 // Halfway through race night: one race has moved the ratings, and sheet.csv will move them again.
-const race_night: Setup = Setup {
+pub const race_night: Setup = Setup {
   settings: "--trim 0",
   boats: ["Auk 900000", "Tern 1100000", "Gull 950000"],
   files: [("sheet.csv", "Auk,1:02:00\nTern,0:56:00\n")],
   then: [("race first", "Auk,1:05:00\nTern,0:55:00\n")],
 }
+
+// The reports that show what a change did to `race_night`, and to `two_weeks`.
+pub const whole_record: List<Text> = ["settings", "ratings", "history Auk"]
+pub const both_weeks: List<Text> = ["ratings", "races", "history Auk"]
 
 const three_boats: Setup = Setup { boats: ["Tern 1100000", "Auk 900000", "'Sea Mew' 1000000"] }
 
@@ -637,276 +637,5 @@ test "a warning is still given if the output is lost, and leaves that exit code 
     process.close_output()
     expect process.wait_for_exit(1m) == 4
     expect process.stderr().ends_with(warning("Auk", "Tern"))
-  })
-}
-
-// The log's two files in base 64, as the program wrote them before it had corrections. They hold
-// the club of `two_weeks`, with the cap then set to 1.
-const older_log = """
-  CjIxODQyMTM0OTYgMSAKCjEyMjQ0Nzk4NjIgMTUgwfu7IYOvFl1Oz1cCABkgTgoKMzQ1MjI1MjIyMiA0NyDBA+CCeDDfMBqg
-  uw2CeaDY80NhdWtDQXVrCgo5NjIxMjAxMjIgODggwQPggngw3zAa4MgQgnmg2PNEdGVybkRUZXJuCgoyMDEzNTAwMjc4IDEz
-  MCDBRrKD3zA6savtgnmg2PNGd2VlayAxRldlZWsgMRsAwOHkZENhdWuFhC2nZoq3e8eW38FC2xmUERqAbQ0atHcOGqC7DRq0
-  dw5EdGVyboWELadmird7x5bfwULbGeQMGgAXERo7JBAa4MgQGjskEAoKMjgxMDY3MjQ0OSAyNTcgwfu7IYOvFl1Oz1cCABmI
-  EwoKMzIwNzYwOTEyOSAyOTAgwUayg98wOrGr7YJ5oNjzRndlZWsgMkZXZWVrIDIbAFBI0GRDYXVrhYQtp2aKt3vHlt/BQtsZ
-  xA4aCIENGrVpDxqAbQ0aiQcQRHRlcm6FhC2nZoq3e8eW38FC2xnGDBriBxEawTQPGgAXERoQjw4KCjE3NDI3NjA2OTQgNDE3
-  IMH7uyGDrxZdTs9XAgABCgoyNjQ2ODI0NTY5ID00NDgKAAAAAAAAAAAAAAAAAAAAAAAAAAAAAAAAAAAAAAAAAAAAAAAAAAAA
-  AAAAAAAAAAAAAAAAAAAAAAAAAAAAAAAAAA==
-  """
-
-const older_spare = """
-  Ci0tLS0tLS0tLS0tLS0tLS0tLS0tLS0tLS0tLS0tLS0tLS0tLS0tLS0tLS0tLS0tLS0tLS0tLS0tLS0tLS0tCg==
-  """
-
-fn with_older_record(scene: fn()) {
-  on_new_machine(() => {
-    for (file, text) in [("data/club.0", older_log), ("data/club.1", older_spare)] {
-      write_file(file, codec.from_base64(text.replace("\n", "")) else panic("that's base 64"))
-    }
-
-    scene()
-  })
-}
-
-test "a boat in a record from before there were reratings can be rerated" with scenarios {
-  with_older_record(() => {
-    expect output("rerate Auk 950000") == "Rerated Auk from 885000 to 950000.\n"
-    expect output("ratings") == "Boat   Rating\nAuk    950000\nTern  1116130\n"
-  })
-}
-
-test "races that were saved before there were corrections have their own settings" with scenarios {
-  with_older_record(() => {
-    _ = output("amend 'Week 1'", "Auk,1:05:00")
-    expect output("ratings") == "Boat   Rating\nAuk    920385\nTern  1076818\n"
-    expect output("settings") == "cap 1, window 2, trim 0\n"
-  })
-}
-
-const whole_record: List<Text> = ["settings", "ratings", "history Auk"]
-
-table Write | arguments: Str {
-  race      | "race second sheet.csv"
-  undo      | "undo first"
-  add       | "add Skua 1000000"
-  remove    | "remove Gull"
-  settings  | "settings --cap 100"
-}
-
-test "through a kill, a power loss or a failing disk, a change is saved whole or not at all"
-    with scenarios {
-  set_time_limit(120s)
-  write = each(Write.all)
-  with_club(race_night, () => check_all_or_nothing(write.arguments, reads: whole_record))
-}
-
-const both_weeks: List<Text> = ["ratings", "races", "history Auk"]
-
-test "through a kill, a power loss or a failing disk, a correction is saved whole or not at all"
-    with scenarios {
-  set_time_limit(120s)
-  command = each("amend 'Week 1' fix.csv", "strike 'Week 1'")
-  with_club(two_weeks, () => {
-    write_file("fix.csv", "Auk,1:05:00")
-    check_all_or_nothing(command, reads: both_weeks)
-  })
-}
-
-test "a correction beside another command acts as if one ran after the other" with scenarios {
-  set_time_limit(120s)
-  other = each("race 'Week 3' fix.csv", "strike 'Week 1'", "strike 'Week 2' --preview")
-  with_club(two_weeks, () => {
-    write_file("fix.csv", "Auk,1:05:00\nTern,0:56:00")
-    check_concurrent("amend 'Week 1' fix.csv", other, reads: both_weeks)
-  })
-}
-
-test "through a kill, a power loss or a failing disk, a rerating is saved whole or not at all"
-    with scenarios {
-  set_time_limit(120s)
-  with_club(race_night, () => check_all_or_nothing("rerate Auk 950000", reads: whole_record))
-}
-
-test "a rerating beside another command acts as if one ran after the other" with scenarios {
-  set_time_limit(120s)
-  other = each("race second sheet.csv", "undo first", "strike first", "rerate Auk 800000")
-  with_club(race_night, () => check_concurrent("rerate Auk 950000", other, reads: whole_record))
-}
-
-test "a crash while a club is started leaves it started or not" with scenarios {
-  on_new_machine(() => check_all_or_nothing("init --cap 100", reads: ["settings"]))
-}
-
-test "every race that was reported survives a power loss" with scenarios {
-  with_club(race_night, () => {
-    earlier = output("ratings")
-    printed = output("race second sheet.csv")
-    ratings = output("ratings")
-    expect ratings != earlier
-    power_loss()
-    expect output("results second") == printed and output("ratings") == ratings
-  })
-}
-
-test "a log that has lost its last race is reported, and isn't shown or added to" with scenarios {
-  with_club(race_night, () => {
-    earlier = read_file_bytes("data/club.0") else panic("that's the log")
-    _ = output("race second sheet.csv")
-    write_file("data/club.0", earlier)
-    expect run_command(each("ratings", "race third sheet.csv")).exit_code == 3
-  })
-}
-
-// Returns the paths of the log's two files, the smaller first.
-fn log_files_by_size() -> List<Text> {
-  files: List<Text> = ["data/club.0", "data/club.1"]
-  files.sorted_by(file => read_file_bytes(file)?.size else panic("the log has both files"))
-}
-
-fn cut_log(size: Size) {
-  file = log_files_by_size()[1]
-  contents = read_file_bytes(file) else panic("that's the log")
-  write_file(file, contents[..size])
-}
-
-// By the 17th race, the log has moved to its other file.
-test "removing the count goes on with the races that are whole in a log that was cut"
-    with scenarios {
-  with_club(Setup {}, () => {
-    var whole = ""
-    for week in 1..=each(16, 17) {
-      _ = output("race W{week}", uneven_sheet)
-      if week == 15 { whole = output("races") }
-    }
-
-    cut_log(2000)
-    for command in ["races", "add Gull 950000"] {
-      refusal = run_command(command)
-      expect refusal.exit_code == 3 and refusal.stdout == ""
-      expect refusal.stderr.contains("remove data/club.count to go on with what the log has")
-    }
-
-    remove_file("data/club.count")
-    shown = run_command("races")
-    expect shown.exit_code == 0 and shown.stdout == whole
-    _ = output("race W16", uneven_sheet)
-    expect output("races").lines().size == 17
-  })
-}
-
-// The log has moved, and has then been cut in W2. Its count is gone.
-fn after_a_cut(scene: fn()) {
-  with_club(Setup {}, () => {
-    write_file("sheet.csv", uneven_sheet)
-    for week in 1..=17 { _ = output("race W{week} sheet.csv") }
-    cut_log(350)
-    remove_file("data/club.count")
-    scene()
-  })
-}
-
-test "salvaging a cut log says how much was kept, and nothing else" with scenarios {
-  after_a_cut(() => {
-    expect remarks("races")
-      == "handicap: the log had lost its end. Changes that were whole, and kept: 4\n"
-  })
-}
-
-test "through a kill, a power loss or a failing disk, a race after a cut is saved whole or not at all"
-    with scenarios {
-  set_time_limit(120s)
-  after_a_cut(() => check_all_or_nothing("race W2 sheet.csv", reads: ["races"]))
-}
-
-test "commands that both have to salvage a cut log take turns" with scenarios {
-  set_time_limit(120s)
-  other = each("races", "race W3 sheet.csv")
-  after_a_cut(() => check_concurrent("race W2 sheet.csv", other, reads: ["races"]))
-}
-
-test "a report reads a club that has lost only its smaller file" with scenarios {
-  with_club(race_night, () => {
-    ratings = output("ratings")
-    remove_file(log_files_by_size()[0])
-    expect run_command("ratings") == CommandResult { stdout: ratings }
-  })
-}
-
-test "a race entered beside another command acts as if one ran after the other" with scenarios {
-  set_time_limit(120s)
-  other = each(
-    "race second sheet.csv",
-    "race third sheet.csv",
-    "undo first",
-    "settings --cap 100",
-    "ratings",
-  )
-  with_club(race_night, () => {
-    if each(true, false) {
-      check_concurrent("race second sheet.csv", other, reads: whole_record)
-    } else {
-      check_concurrent(other, "race second sheet.csv", reads: whole_record)
-    }
-  })
-}
-
-test "reports that both have to recover the log take turns, with each other or with a race"
-    with scenarios {
-  set_time_limit(120s)
-  other = each("races", "race second sheet.csv")
-  with_club(race_night, () => {
-    remove_file("data/club.count")
-    check_concurrent("ratings", other, reads: whole_record)
-  })
-}
-
-test "only one of two clubs started at once is kept" with scenarios {
-  on_new_machine(() => check_concurrent("init --cap 1", "init --cap 2", reads: ["settings"]))
-}
-
-test "a full disk is reported, and the race can be entered once there's room" with scenarios {
-  with_club(race_night, () => {
-    ratings = output("ratings")
-    set_disk_fault(:full)
-    failed = run_command("race second sheet.csv")
-    expect failed.exit_code == 3 and failed.stderr.starts_with("handicap: nothing was saved: ")
-    expect output("ratings") == ratings
-
-    set_disk_fault(:ok)
-    _ = output("race second sheet.csv")
-  })
-}
-
-test "a race whose own sync fails is reported as in doubt, and counts once if it's repeated"
-    with scenarios {
-  var last_complaint = "", was_saved = false, good_syncs = 0
-  while not was_saved {
-    with_club(race_night, () => {
-      set_disk_fault(:error_after(good_syncs), optional: true)
-      entered = run_command("race second sheet.csv")
-      set_disk_fault(:ok)
-      was_saved = entered.exit_code == 0
-      if not was_saved {
-        expect entered.exit_code == 3
-        last_complaint = entered.stderr
-        _ = output("race second sheet.csv")
-      }
-
-      power_loss()
-      expect output("races").count("second") == 1
-    })
-
-    good_syncs += 1
-  }
-
-  // The last sync that a save needs is the one for the race's record.
-  expect last_complaint.starts_with("handicap: this may not have been saved")
-}
-
-test "a race whose output is lost is still saved, and the exit code says so" with scenarios {
-  with_club(race_night, () => {
-    process = start_command("race second sheet.csv")
-    process.close_output()
-    expect process.wait_for_exit(1m) == 4
-    expect output("races").contains("second")
   })
 }
