@@ -147,21 +147,6 @@ test "a log that has lost only its spare file is still a club, and the next chan
   expect load("club") == saved
 }
 
-// Returns the disks that a kill could leave, one for each step of saving a race.
-fn disks_after_a_kill() -> List<FakeDisk> {
-  var disks = List<FakeDisk>()
-  loop {
-    with Fs, Disk, FileInfo, FileControl = FakeDisk.new() {
-      _ = create("club", default_settings)
-      _ = save(add_auk())
-      Disk.snapshot_at = disks.size
-      _ = save(race_to(900_400))
-      if not Disk.has_snapshot() { return disks }
-      disks.push(Disk.at_snapshot())
-    }
-  }
-}
-
 test "a club from before there was a count is read, and gets one" {
   _ = create("club", default_settings)
   saved = save(add_auk())
@@ -191,6 +176,42 @@ test "a report is refused for a failed sync, unless the disk can't be synced at 
     expect load("club") == saved
   } else {
     expect load("club") fails Problem.unreadable(_)
+  }
+}
+
+// What goes wrong during a command.
+type Mishap = nothing | kill | change_fails | syncs_fail | full
+
+// Sets the mishap for the next command, after `point` of its changes to the disk, or of its syncs.
+fn arrange(edit disk: FakeDisk, mishap: Mishap, point: Int = 0) {
+  disk.snapshot_at = if mishap is :kill { point } else { -1 }
+  disk.failing_changes = if mishap is :change_fails { [point] } else { [] }
+  disk.syncs_before_failure = if mishap is :syncs_fail { point } else { none }
+  disk.fullness = if mishap is :full { :full } else { :not_full }
+}
+
+// Leaves the disk as the command after the mishap finds it. With a seed, the power fails too.
+fn settle(edit disk: FakeDisk, power_loss_seed: Int? = none) {
+  if disk.has_snapshot() { disk = disk.at_snapshot() }
+  arrange(edit disk, :nothing)
+  if power_loss_seed is some(seed) { disk.restart(seed) }
+}
+
+// Returns the disks that a kill could leave, one for each step of saving a race.
+fn disks_after_a_kill() -> List<FakeDisk> {
+  var disks = List<FakeDisk>()
+  loop {
+    var disk = FakeDisk.new()
+    with Fs, Disk, FileInfo, FileControl = edit disk {
+      _ = create("club", default_settings)
+      _ = save(add_auk())
+    }
+
+    arrange(edit disk, :kill, disks.size)
+    with Fs, Disk, FileInfo, FileControl = edit disk { _ = save(race_to(900_400)) }
+    if not disk.has_snapshot() { return disks }
+    settle(edit disk)
+    disks.push(disk)
   }
 }
 
@@ -248,13 +269,15 @@ test "on a full disk after a kill, a race that's entered again isn't called a re
 // No command makes this many changes to the disk, even if it has to recover the log.
 type Point = Int where 0 <= it < 40
 
-// What goes wrong during a command, after that many of its changes to the disk, or of its syncs.
-type Mishap = nothing | kill(Point) | change_fails(Point) | syncs_fail(Point) | full
-
 // A race's name is padded, so that records end in different blocks.
 type Action = look | enter(padding: u16) | undo
 
-type Turn { action: Action, mishap: Mishap = :nothing, power_loss_seed: u8? = none }
+type Turn {
+  action: Action,
+  mishap: Mishap = :nothing,
+  point: Point = 0,
+  power_loss_seed: u8? = none,
+}
 
 fn change_for(action: Action, state: Club) -> Change {
   if action is :undo and state.races.last() is some(latest) { return :undo_race(latest.name) }
@@ -266,13 +289,6 @@ fn change_for(action: Action, state: Club) -> Change {
     fleet_time: 3,
     entries: Map.of_pairs([("auk", entry)]),
   })
-}
-
-fn arrange(edit disk: FakeDisk, mishap: Mishap) {
-  disk.snapshot_at = if mishap is :kill(point) { point } else { -1 }
-  disk.failing_changes = if mishap is :change_fails(point) { [point] } else { [] }
-  disk.syncs_before_failure = if mishap is :syncs_fail(point) { point } else { none }
-  disk.fullness = if mishap is :full { :full } else { :not_full }
 }
 
 // Given the clubs that the secretary could expect to find before a turn, returns those after it.
@@ -314,11 +330,9 @@ fn play(turns: [Turn]) -> FakeDisk {
   }
 
   for turn in turns {
-    arrange(edit disk, turn.mishap)
+    arrange(edit disk, turn.mishap, turn.point)
     with Fs, Disk, FileInfo, FileControl = edit disk { possible = take_turn(turn, possible) }
-    if disk.has_snapshot() { disk = disk.at_snapshot() }
-    arrange(edit disk, :nothing)
-    if turn.power_loss_seed is some(seed) { disk.restart(seed) }
+    settle(edit disk, turn.power_loss_seed.map(seed => Int(seed)))
   }
 
   disk.restart(0)
@@ -326,23 +340,23 @@ fn play(turns: [Turn]) -> FakeDisk {
   disk
 }
 
-fn each_mishap(changes: Point) -> Mishap {
-  point = each(0..changes)
-  each(Mishap.kill(point), Mishap.change_fails(point), Mishap.syncs_fail(point))
+// The action goes wrong in each way, at each of its first `changes` changes to the disk.
+fn each_turn(action: Action, changes: Point) -> Turn {
+  Turn {
+    action,
+    point: each(0..changes),
+    mishap: each(Mishap.kill, Mishap.change_fails, Mishap.syncs_fail),
+  }
 }
 
 test "whatever goes wrong in a save and then in a read, what's shown next is never lost" {
   // A save makes 15 changes to the disk, and a read that has to recover the log makes under 28.
-  _ = play([
-    Turn { action: :enter(0), mishap: each_mishap(16) },
-    Turn { action: :look, mishap: each_mishap(28) },
-    Turn { action: :look },
-  ])
+  _ = play([each_turn(:enter(0), 16), each_turn(:look, 28), Turn { action: :look }])
 }
 
 test "a save in doubt that was then shown to be missing doesn't come back" {
   _ = play([
-    Turn { action: :enter(0), mishap: :syncs_fail(3) },
+    Turn { action: :enter(0), mishap: :syncs_fail, point: 3 },
     Turn { action: :look, power_loss_seed: u8(each(0..20)) },
     Turn { action: :look },
   ])
@@ -506,13 +520,16 @@ test "after any run of mishaps, a log that's cut goes on from its last whole cha
 }
 
 test "a log that's cut after a kill in the middle of a move goes on from its last whole change" {
-  start_moved_club(each(0..=1))
-  make_log_move()
-  Disk.snapshot_at = each(0..30)
-  _ = enter_race()
-  with Fs, Disk, FileInfo, FileControl = Disk.at_snapshot() {
-    check_cut(each(40, 150), :cut, false)
+  var disk = FakeDisk.new()
+  with Fs, Disk, FileInfo, FileControl = edit disk {
+    start_moved_club(each(0..=1))
+    make_log_move()
   }
+
+  arrange(edit disk, :kill, each(0..30))
+  with Fs, Disk, FileInfo, FileControl = edit disk { _ = enter_race() }
+  settle(edit disk)
+  with Fs, Disk, FileInfo, FileControl = edit disk { check_cut(each(40, 150), :cut, false) }
 }
 
 test "removing the count never drops a whole change that comes after damage" {
@@ -531,37 +548,32 @@ test "removing the count never drops a whole change that comes after damage" {
   }
 }
 
-// What interrupts a command at one of its changes to the disk.
-type Interruption = kill | power_loss | failed_change | failed_syncs
-
 test "whatever interrupts going on after a cut, the next run finds just the whole changes" {
   set_time_limit(120s)
   start_moved_club(each(1..=3))
   left = cut_log(whole_lines_size(larger_file(), 3) - each(0, 5))
   io.remove("club/club.count")
   cut = copy Fs.files
-  interruption = each(Interruption.all)
+  (mishap, loses_power) = each(
+    (Mishap.kill, false),
+    (Mishap.kill, true),
+    (Mishap.change_fails, false),
+    (Mishap.syncs_fail, false),
+  )
   for point in 0..changes_in_a_load() {
     var disk = FakeDisk.new()
     disk.files = cut
-    match interruption {
-      :kill | :power_loss => disk.snapshot_at = point
-      :failed_change => disk.failing_changes = [point]
-      :failed_syncs => disk.syncs_before_failure = point
-    }
-
+    arrange(edit disk, mishap, point)
     with Fs, Disk, FileInfo, FileControl = edit disk {
       {
         shown = load("club")
         expect shown == left
       } catch Problem.unreadable(_) {
-        expect interruption is :failed_change | :failed_syncs
+        expect mishap is :change_fails | :syncs_fail
       }
     }
 
-    if disk.has_snapshot() { disk = disk.at_snapshot() }
-    arrange(edit disk, :nothing)
-    if interruption is :power_loss { disk.restart(point) }
+    settle(edit disk, if loses_power { point } else { none })
     with Fs, Disk, FileInfo, FileControl = edit disk {
       expect load("club") == left
       next = enter_race()
