@@ -8,9 +8,10 @@ with Fs, Disk, FileInfo, FileControl = FakeDisk.new()
 
 fn add_auk() -> Change { :add_boat(Boat { name: name("Auk"), first_rating: 900_000 }) }
 
-fn race_to(after: Int) -> Change {
-  entry = Entry { finish: :finished(3600), ratio: 1, mean: 2, before: 900_000, after }
-  :add_race(Race { name: name("one"), fleet_time: 3, entries: Map.of_pairs([("auk", entry)]) })
+// A race that only Auk entered.
+fn race_to(after: Int, before: Int = 900_000, title: Str = "one") -> Change {
+  entry = Entry { finish: :finished(3600), ratio: 1, mean: 2, before, after }
+  :add_race(Race { name: name(title), fleet_time: 3, entries: Map.of_pairs([("auk", entry)]) })
 }
 
 fn save(change: Change) -> Club { update("club", _ => change) }
@@ -55,13 +56,18 @@ test "a log that holds nonsense, or a race that breaks a rule, is refused" {
   expect save(add_auk()) fails Problem.unreadable(_)
 }
 
+// A log's file is padded with zeros, which this leaves out.
+fn used_size(contents: [u8]) -> Size {
+  contents.find_last_where(byte => byte != 0).map(last => last + 1) else 0
+}
+
 test "a damaged byte is reported, and never changes the club" {
   _ = create("club", default_settings)
   _ = save(add_auk())
   saved = save(race_to(900_400))
   sound = io.read("club/club.0")
-  used = sound.find_last_where(byte => byte != 0) else panic("the log isn't empty")
-  for at in 0..=used {
+  expect used_size(sound) > 0
+  for at in 0..used_size(sound) {
     var damaged = copy sound
     damaged[at] ^= 1
     Fs.files["club/club.0"] = damaged
@@ -90,8 +96,7 @@ test "whichever file loses its end, and wherever, the club is found whole or rep
   ruin = each(Ruin.all)
   is_writing = each(false, true)
   for path, contents in sound {
-    used = contents.find_last_where(byte => byte != 0) else continue
-    for from in 0..=used {
+    for from in 0..used_size(contents) {
       Fs.files = sound
       Fs.files[path] = ruined(contents, from, ruin)
       found = (if is_writing {
@@ -283,12 +288,7 @@ fn change_for(action: Action, state: Club) -> Change {
   if action is :undo and state.races.last() is some(latest) { return :undo_race(latest.name) }
   padding = if action is :enter(size) { Int(size) % 5000 } else { 0 }
   before = state.rating("auk") else panic("Auk was added first")
-  entry = Entry { finish: :finished(3600), ratio: 1, mean: 2, before, after: before + 1 }
-  :add_race(Race {
-    name: name("{state.races.size}{"x".repeat(padding)}"),
-    fleet_time: 3,
-    entries: Map.of_pairs([("auk", entry)]),
-  })
+  race_to(before + 1, before, "{state.races.size}{"x".repeat(padding)}")
 }
 
 // Given the clubs that the secretary could expect to find before a turn, returns those after it.
@@ -368,17 +368,14 @@ test "through any run of mishaps, what was reported or shown is never lost" (tur
 
 fn enter_race() -> Club { update("club", found => change_for(:enter(0), found)) }
 
-fn larger_file() -> Text {
-  if Fs.files["club/club.0"].size > Fs.files["club/club.1"].size {
-    "club/club.0"
-  } else {
-    "club/club.1"
-  }
+// Returns the paths of the log's smaller file and its larger one. The command's tests use it too.
+pub fn files_by_size(folder: Str, size_of: fn(Text) -> Size) -> (Text, Text) {
+  (first, second) = ("{folder}/club.0", "{folder}/club.1")
+  if size_of(first) > size_of(second) { (second, first) } else { (first, second) }
 }
 
-fn used_size(file: Text) -> Size {
-  Fs.files[file].find_last_where(byte => byte != 0).map(last => last + 1) else 0
-}
+fn smaller_file() -> Text { files_by_size("club", file => Fs.files[file].size).0 }
+fn larger_file() -> Text { files_by_size("club", file => Fs.files[file].size).1 }
 
 // Each change is a line, and the log's other lines are ASCII. A file that isn't in use begins with
 // dashes.
@@ -433,8 +430,8 @@ fn club_by_changes() -> List<Club> {
   clubs
 }
 
-// Cuts the log to `size` bytes, and returns the club that's whole in what's left, if there is one.
-fn cut_log(size: Size, ruin: Ruin = :cut) -> Club? {
+// Ruins the log past `size` bytes, and returns the club that's whole in what's left, if any.
+fn ruin_log(size: Size, ruin: Ruin = :cut) -> Club? {
   clubs = club_by_changes()
   file = larger_file()
   Fs.files[file] = ruined(Fs.files[file], size, ruin)
@@ -457,7 +454,7 @@ fn club_found(is_writing: Bool) -> Club {
 // The club is refused, with the remedy, unless it's whole. The remedy then gives just what's left.
 fn check_cut(size: Size, ruin: Ruin, is_writing: Bool) {
   saved = load("club")
-  left = cut_log(size, ruin)
+  left = ruin_log(size, ruin)
   {
     found = club_found(is_writing)
     expect found == saved and left == saved
@@ -484,7 +481,7 @@ test "wherever a log is cut, and however often it had moved, it goes on from its
   ruin = each(Ruin.cut, Ruin.zeros)
   is_writing = each(false, true)
   sound = copy Fs.files
-  for size in 0..=used_size(larger_file()) {
+  for size in 0..=used_size(Fs.files[larger_file()]) {
     with Fs, Disk, FileInfo, FileControl = FakeDisk.new() {
       Fs.files = sound
       check_cut(size, ruin, is_writing)
@@ -498,7 +495,7 @@ test "after any run of mishaps, a report finds the club whatever is left of its 
 ) {
   with Fs, Disk, FileInfo, FileControl = play(turns) {
     saved = enter_race()
-    spare = if larger_file() == "club/club.0" { "club/club.1" } else { "club/club.0" }
+    spare = smaller_file()
     if spare_size is some(size) {
       Fs.files[spare].truncate(Int(size) % 64)
     } else {
@@ -515,7 +512,7 @@ test "after any run of mishaps, a log that's cut goes on from its last whole cha
   is_writing: Bool,
 ) {
   with Fs, Disk, FileInfo, FileControl = play(turns) {
-    check_cut(Int(cut) % (used_size(larger_file()) + 1), :cut, is_writing)
+    check_cut(Int(cut) % (used_size(Fs.files[larger_file()]) + 1), :cut, is_writing)
   }
 }
 
@@ -535,7 +532,7 @@ test "a log that's cut after a kill in the middle of a move goes on from its las
 test "removing the count never drops a whole change that comes after damage" {
   start_moved_club(each(1..=2))
   file = larger_file()
-  if each(false, true) { _ = cut_log(whole_lines_size(file, 3) + 5) }
+  if each(false, true) { _ = ruin_log(whole_lines_size(file, 3) + 5) }
   io.remove("club/club.count")
   sound = copy Fs.files
   for at in 0..whole_lines_size(file, 2) {
@@ -551,7 +548,7 @@ test "removing the count never drops a whole change that comes after damage" {
 test "whatever interrupts going on after a cut, the next run finds just the whole changes" {
   set_time_limit(120s)
   start_moved_club(each(1..=3))
-  left = cut_log(whole_lines_size(larger_file(), 3) - each(0, 5))
+  left = ruin_log(whole_lines_size(larger_file(), 3) - each(0, 5))
   io.remove("club/club.count")
   cut = copy Fs.files
   (mishap, loses_power) = each(

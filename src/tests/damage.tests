@@ -3,16 +3,15 @@ import server/scenarios {
   CommandResult, check_all_or_nothing, check_concurrent, read_file_bytes, remove_file, run_command,
   write_file,
 }
+import storage/logbook { files_by_size }
 import ../main { Setup, output, race_night, remarks, uneven_sheet, with_club }
 
-// Returns the paths of the log's two files, the smaller first.
-fn log_files_by_size() -> List<Text> {
-  files: List<Text> = ["data/club.0", "data/club.1"]
-  files.sorted_by(file => read_file_bytes(file)?.size else panic("the log has both files"))
+fn size_on_machine(file: Text) -> Size {
+  read_file_bytes(file)?.size else panic("the log has both files")
 }
 
 fn cut_log(size: Size) {
-  file = log_files_by_size()[1]
+  (_, file) = files_by_size("data", size_on_machine)
   contents = read_file_bytes(file) else panic("that's the log")
   write_file(file, contents[..size])
 }
@@ -84,7 +83,8 @@ test "commands that both have to salvage a cut log take turns" with scenarios {
 test "a report reads a club that has lost only its smaller file" with scenarios {
   with_club(race_night, () => {
     ratings = output("ratings")
-    remove_file(log_files_by_size()[0])
+    (smaller, _) = files_by_size("data", size_on_machine)
+    remove_file(smaller)
     expect run_command("ratings") == CommandResult { stdout: ratings }
   })
 }
