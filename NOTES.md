@@ -58,7 +58,8 @@ Changing the record:
   that the record has for it before the race. For a newer boat, that's its first rating.
 - An amendment that changes nothing succeeds. Striking a race twice is refused, as an unknown race.
 - Rerating a boat to the rating that it already has still starts its window afresh. When races are
-  corrected, a rerating's Before and Change in the history follow the corrected record.
+  corrected, a rerating's Before and Change in the history follow the corrected record. A boat's
+  reratings go when it's removed.
 
 The club's folder:
 - Commands on the same club wait their turn.

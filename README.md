@@ -1,191 +1,218 @@
 # Yacht Handicap Keeper
 
-Keeps a performance rating for each boat in a sailing fleet, and adjusts it after every race. The
-club's record is a write-ahead log in a folder: `./data`, or the one that `--data` names.
+This program keeps the handicaps for a sailing club, so that boats of different designs can race
+each other fairly. It's a command for the club's handicap secretary.
 
-Build it with `stet build -o tmp/handicap`, and put tmp/ on your PATH. Then:
+Every boat has a **rating**. Its elapsed time is multiplied by that to give its **corrected time**,
+and the shortest corrected time wins, so a faster boat has a higher rating. Ratings are written in
+parts per million: a boat rated 900000 has its time multiplied by 0.9.
 
-    handicap init --cap 20000 --window 5 --trim 1
-    handicap add Auk 900000
-    handicap add Tern 1100000
-    handicap add "Sea Mew" 1000000
-    printf 'Auk,1:05:00\nTern,0:55:00\nSea Mew,DNF\n' > sheet.csv
-    handicap race "Week 1" sheet.csv
-    handicap race "Week 2" < sheet.csv
-    printf 'Auk,19:35:00\nTern,19:25:00\n' | handicap race "Week 3" --start 18:30:00
-    handicap history Auk
-    handicap undo "Week 3"
-    handicap ratings
+After each race you enter the times, and the keeper compares each boat with the fleet and adjusts
+its rating. One freak result doesn't swing a rating, and no race moves one by more than the club's
+**cap**. You can put mistakes right afterward, and the record survives a crash.
 
-The third race prints:
+## Running a race night
+Build the program, and go to an empty folder. The examples on this page follow on from each other.
 
-    Week 3: fleet time 0:59:30
-    Boat  Elapsed  Corrected    Ratio     Mean   Before  Change    After
-    Auk   1:05:00    0:58:30  1017094  1017094   900000  +15385   915385
-    Tern  0:55:00    1:00:30   983471   983471  1100000  -18182  1081818
+```sh
+stet build -o tmp/handicap
+PATH="$PWD/tmp:$PATH"
+cd "$(mktemp -d)"
+```
 
-A sheet is CSV with no header. Its times are elapsed times, or clock times if you give `--start`.
-DNF is the only result without a time, so leave a boat that didn't start off the sheet.
-`handicap --help` lists the other commands: `settings`, `remove`, `races` and `results`.
+Start the club and add its boats. You only do this once. The club's record is kept in the folder
+`./data`, unless you name another with `--data`.
 
-If a race's longest corrected time is more than three times its shortest, `race` and `amend` print a
-warning on standard error, even in a preview. It names the first and last finishers, and changes
-nothing else. It only compares the boats with each other, so a whole sheet of clock times that's
-entered without `--start` passes for a long race.
+```sh
+handicap init --cap 20000 --window 5 --trim 1
+handicap add Auk 900000
+handicap add Tern 1100000
+handicap add "Sea Mew" 1000000
+```
 
-## Correcting an earlier race
-    printf 'Auk,1:04:00\nSea Mew,OFF\n' > fix.csv
-    handicap amend "Week 1" fix.csv --preview
-    handicap amend "Week 1" fix.csv
-    handicap strike "Week 2"
+For each race, write a **sheet**, which is a CSV file with no header. Each line has a boat and its
+elapsed time, or DNF if it didn't finish. Leave off any boat that didn't start. Give each race a
+name of its own. If you don't name a file, the sheet is read from standard input.
 
-`amend RACE [SHEET]` reads a sheet that lists only what changes. A time or DNF replaces the boat's
-result, or adds the boat to the race, and OFF takes it out. `--start` applies only to the lines
-given. `strike RACE` removes the whole race, and frees its name.
+```sh
+printf 'Auk,1:05:00\nTern,0:55:00\nSea Mew,DNF\n' > sheet.csv
+handicap race "Week 1" sheet.csv
+handicap race "Week 2" < sheet.csv
+```
 
-The amended race and all the later ones are then scored again, each with the cap, window and trim
-that it was entered under. Both commands say how many later races that was, and list the boats whose
-current rating changed. The cap limits each race, so a correction that reaches through several may
-move a rating further. With `--preview`, they print the same and save nothing.
+If you wrote down the clock time of each finish, say when the race started.
 
-They work on races that earlier versions saved, but those versions can't open a corrected record.
+```sh
+printf 'Auk,19:35:00\nTern,19:25:00\n' | handicap race "Week 3" --start 18:30:00
+```
+
+On these settings a rating first moves in a boat's third race, so that one prints:
+
+```text
+Week 3: fleet time 0:59:30
+Boat  Elapsed  Corrected    Ratio     Mean   Before  Change    After
+Auk   1:05:00    0:58:30  1017094  1017094   900000  +15385   915385
+Tern  0:55:00    1:00:30   983471   983471  1100000  -18182  1081818
+```
+
+Auk has kept beating the fleet, so its rating goes up. You can then list the current ratings, one
+boat's history, the races or one race's results.
+
+```sh
+handicap ratings
+handicap history Auk
+handicap races
+handicap results "Week 3"
+```
+
+If a race's longest corrected time is more than three times its shortest, the sheet probably has a
+mistake. `race` and `amend` then print a warning on standard error, even in a preview. It names the
+first and last finishers, and changes nothing else. It only compares the boats with each other, so a
+whole sheet of clock times that's entered without `--start` passes for a long race.
+
+`settings` shows or changes the cap, window and trim. `remove` takes out a boat that has no races,
+which is how to mend a mistyped name. `handicap --help` lists every command.
+
+## Putting a mistake right
+`undo` takes back the latest race, and puts every rating back as it was. For any race, `amend`
+changes its results and `strike` removes it. An undone or struck race's name can be used again.
+
+```sh
+handicap undo "Week 3"
+printf 'Auk,1:04:00\nSea Mew,OFF\n' > fix.csv
+handicap amend "Week 1" fix.csv --preview
+handicap amend "Week 1" fix.csv
+handicap strike "Week 2"
+```
+
+An amendment's sheet lists only what changes. A time or DNF replaces the boat's result, or adds the
+boat to the race, and OFF takes it out. `--start` applies only to the lines given.
+
+Amending and striking are both called **corrections**. The amended race and all the later ones are
+scored again, each with the cap, window and trim that it was entered under. Both commands say how
+many later races that was, and list the boats whose current rating changed. The cap limits each
+race, so a correction that reaches through several may move a rating further. With `--preview`, they
+print the same and save nothing.
 
 ## Setting a rating by hand
-    handicap rerate Auk 950000
+If a boat changes, as with new sails, you can give it any new rating, whatever the cap.
 
-`rerate BOAT RATING` makes that the boat's current rating, however far it is from the old one. Later
-races adjust it from there, but its window starts afresh: like a new boat, it keeps its rating until
-it has more ratios than twice the trim. `history` shows each rerating as a `(rerated)` row.
-A rerating can't be taken back, so if you make a mistake, rerate the boat again.
+```sh
+handicap rerate Auk 950000
+```
+
+Later races adjust it from there, but its earlier results no longer count. So, like a new boat, it
+keeps its rating until it has enough new ones. `history` shows each rerating as a `(rerated)` row. A
+rerating can't be taken back, so if you make a mistake, rerate the boat again.
 
 A rerating keeps its number and its place when races are amended or struck. `undo` has to put every
 rating back, so it's refused if a rerating since the race would prevent that. Use `amend` to mend
-its times, or `strike` to remove it for good. A race that's entered again comes after the rerating.
+the race's times, or `strike` to remove it for good. A race that's entered again comes after the
+rerating.
 
-It works on records that earlier versions saved, but those can't open one that has had a rerating.
+## How a rating moves
+Ratios and the cap are in parts per million too.
+
+1. A boat's corrected time is its elapsed time × its rating.
+2. Its **ratio** is the fleet's time ÷ its own corrected time. The fleet's time is the median of the
+   finishers' corrected times, so that one broken mast doesn't move the other boats' ratios.
+3. Its latest `window` ratios since it was last rerated are taken. Each is restated at its current
+   rating, as ratio × rating then ÷ rating now, or one good result would be paid for again and
+   again.
+4. The `trim` highest and the `trim` lowest are dropped, and the rest are averaged to give its
+   **mean**. Until it has more ratios than twice the trim, it has no mean and keeps its rating.
+5. Its rating is multiplied by that mean, but moves by no more than `cap`. The cap is an amount and
+   not a share, so 20000 lets 900000 move to anywhere from 880000 to 920000.
+
+This method has two weaknesses:
+- **Races with two finishers count,** and the median of two is their mean, so one boat's broken mast
+  inflates the other's ratio. A steady boat that meets that twice within its window can gain the
+  full cap for four races, on the default settings.
+- **The fleet's ratings can drift together,** since nothing rescales them. Take ten equal boats on
+  the default settings, with times that vary by 2%, and one finish in ten taking half as long again.
+  In trials their ratings fell by 6% to 10% in 100 races, and by 21% to 26% in 300, and those
+  figures aren't a limit. That's fair among the regulars, but not to a boat that joins at a
+  published rating or returns after a long absence.
 
 ## Crashes and backups
 After a crash, just repeat the last command. If it had been saved, it won't take effect twice,
 though a repeated `rerate` leaves a second row in the history, with a change of 0.
 
-To back up, copy the whole folder while no command is running. Beside the log, club.count says how
-many changes have been saved, so a log that has lost its end is refused as damaged. If you have no
-backup, remove that file to go on with what's left: wherever the log was cut, the club is then as it
-stood after the last whole change. A copy that lacks club.count can't be checked in this way, so see
-that it was copied. Damage in the middle of a log may still need a backup.
+To back up, copy the whole folder. **Make a backup, and restore one, only while no command is
+running.** A record that an earlier version of the program wrote still opens, but a version that
+lacks corrections or reratings can't open a record that has them.
+
+The folder holds a **log** of every change, in the files club.0 and club.1. Beside it, club.count
+says how many changes have been saved, so a log that has lost its end is refused as damaged. If you
+have no backup, remove club.count to go on with what's left: wherever the log was cut, the club is
+then as it stood after the last whole change. A copy that lacks club.count can't be checked in this
+way, so see that it was copied. Damage in the middle of a log may still need a backup.
 
 The exit code is 1 if the request is refused, 2 for a wrong command line, 3 if the record can't be
 read or saved, and 4 if the command was carried out but its output was lost.
 
-## How a rating moves
-Ratings, ratios and the cap are integers in parts per million, so 900000 is 0.9.
+## What's proved, and what's only tested
+In short, the arithmetic and the club's rules are proved, for any club, settings and sheet. Reading
+what you type, printing the answers and surviving a crash are only tested.
 
-1. A boat's corrected time is its elapsed time × its rating, so faster boats have higher ratings.
-2. Its ratio is the finishers' median corrected time ÷ its own. The median is used so that one
-   broken mast doesn't move the other boats' ratios.
-3. Its latest `window` ratios since it was last rerated are taken, each restated at its current
-   rating, as ratio × rating then ÷ rating now. Otherwise one good result would be paid for again in
-   every race that it stays recent. The `trim` highest and the `trim` lowest are dropped, and the
-   rest are averaged. Until the boat has more ratios than twice the trim, its rating stays as it is.
-4. Its rating is multiplied by that mean, but moves by no more than `cap`. The cap is an amount and
-   not a share, so 20000 lets 900000 move to anywhere from 880000 to 920000.
+### Proved
+"Before" and "after" mean the order in which things were entered, since the record has no dates.
 
-This method has two limits:
-- **Races with two finishers count,** and the median of two is their mean, so one boat's broken mast
-  inflates the other's ratio. A steady boat that meets that twice within its window can gain the
-  full cap for four races, on the default settings.
-- **The fleet's ratings can drift together,** since nothing rescales them. In trials with ten equal
-  boats, the average moved by up to 3% in 100 races, and by +5% to -16% in 300. That's fair among
-  the regulars, but not to a boat that joins at a published rating or returns after a long absence.
-
-## What's proved, and what's tested
-These are proved for any club, settings and sheet. "Before" and "after" mean the order in which
-things were entered, since the record has no dates.
-
-Scoring a race:
-- No race moves a rating by more than the cap that it was entered under, even after corrections. A
-  boat that didn't finish, or isn't on the sheet, keeps its rating.
-- Scoring gives exactly the figures in "How a rating moves", with the club's own cap, window and
-  trim, and the resulting rating is the one that takes effect. It refuses a sheet only for an
-  unknown boat, a boat that's listed twice, or a number that doesn't fit in 64 bits.
-- Up to `trim` wild ratios can't pull a boat's mean outside the range of its other ratios.
-- A mean above 1 never lowers a rating, and one below 1 never raises it.
-- At least half of the finishers match or beat the fleet's time, and at least half match or trail
-  it.
-- The check for wild times flags a race just when one finisher's corrected time is more than three
-  times another's. That `race` and `amend` print its warning, with the right names, is only tested.
-
-Undoing a race:
-- Only the latest race can be undone. That's refused only if a boat has been rerated since, and
-  isn't at the rating that it had before the race.
-- Undo gives every boat exactly the rating that it had before the race. If an earlier race has been
-  corrected meanwhile, that's its rating in the corrected record. The same goes for several races
-  undone in turn, whatever has happened to the settings. A boat that was added after the race has
-  its first rating.
-
-Rerating a boat:
-- Any boat in the club can be rerated, and then has just the rating that was given. That changes no
-  other boat's rating, and no result that's already entered.
-- Races before a rerating don't count in the boat's later means or ratings. They can still affect
-  the fleet's time, through the other boats' ratings.
-- Undoing or correcting a race loses no rerating, and changes neither its number nor its place among
-  the other races. A boat's reratings go when it's removed.
-
-Correcting a race:
-- Each race that's scored again is exactly what entering its right sheet would give, under its own
-  settings and after the corrected races and the reratings before it. Earlier races, the list of
-  boats and today's settings stay as they are, and no race is dropped but the one that's struck.
-- An amended race has the results that were listed, no boat that's OFF, and the others' results as
-  they were.
-- A correction is one record in the log, and takes effect in the club whole or not at all. A preview
+- **Scoring** gives exactly the figures in "How a rating moves", and those ratings take effect. Up
+  to `trim` wild ratios can't pull a boat's mean outside the range of its others. A boat that didn't
+  finish, or didn't race, keeps its rating.
+- **The cap** that a race was entered under limits how far it moves a rating, even after
+  corrections.
+- **Undo** gives every boat exactly the rating that the record, as corrected, has for it before the
+  race. It takes only the latest race, and refuses that only if a rerating stands in the way.
+- **A correction** takes effect whole or not at all. Each race that's scored again is exactly what
+  its right sheet would give, under its own settings, and earlier races stay as they are. A preview
   never adds to the log.
+- **A rerating** gives the boat just the rating that was given, and changes no other rating or
+  earlier result. It outlasts any undo or correction. Races before it don't count in that boat's
+  later means, though they can still affect the fleet's time through the other boats' ratings.
+- **Nothing else** moves a rating. No two races have the same name, and a boat that has a race stays
+  in the club.
+- **The check for wild times** flags a race just when one finisher's corrected time is more than
+  three times another's.
+- **Saving** only logs a new change if the club, as just read from the log, accepts it. A command
+  that changes the club exits with 0 or 4 only if the log took a change.
 
-Keeping the record:
-- Nothing but a race, an undo, a correction or a rerating moves a rating.
-- A boat stays in the club while it has a race in the record.
-- No two races have the same name, and a name is free again once its race is undone or struck.
-- A new change is only logged if the club, as just read from the log, accepts it. A race or a
-  correction is worked out against that same club, and logged unaltered.
-- If a cut log has to be written afresh, the new one is given the changes that were found whole, in
-  order, and no others. Finding them, and putting the new log in place, are only tested.
-- A command that changes the club exits with 0 or 4 only if the log took a change, and never if the
-  change was refused or its save failed.
-- A logged change decodes to what was written. Reading it back applies just that change, once, or
-  refuses it.
-- The reports of ratings, histories, races, results, corrections and reratings can't panic, and nor
-  can the check for wild times.
-- Only src/storage writes files.
+The proofs start once the command line and the sheet have been read, and end at the bytes that are
+given to the log. Races that are read back aren't scored again. Their starting ratings, the cap and
+the rule for non-finishers are checked, but their ratios and means are taken as they were logged.
+`stet prove --list-claims` lists all that's proved, including the finer points.
 
-The proofs start once the command line and the sheet have been read. They end at the club's record,
-and the bytes that are given to the log. Races that are read back aren't scored again: their
-starting ratings, the cap and the rule for non-finishers are checked, but their ratios and means are
-taken as they were logged.
+### Only tested
+- **What you type.** Tests check that each command acts on the boat, race and numbers that were
+  typed, that every line of a sheet is read correctly, and that two spellings are one name.
+- **What's printed.** Tests check the tables, the messages, the warning and the order of ties. They
+  compare the printed ratings with a plain model's, and a corrected club with one whose sheets were
+  right all along.
+- **Refused corrections.** Tests check that a correction is refused just when it should be, and that
+  a preview prints and refuses what the command would.
+- **Crashes.** Tests check that every saved change is read back, and that nothing that was reported
+  or shown is lost through kills, power losses, a failing disk or commands that run at the same
+  time.
+- **Damage.** Tests check that a damaged log is noticed, and that one that's cut at any byte goes on
+  with just its whole changes. They also run reports without the log's smaller file, and on
+  read-only media, which they imitate by making syncs fail.
 
-Only tested:
-- That each command acts on the boat, race, rating and settings that were typed, and makes the
-  change that was asked for.
-- That every line of a sheet is read, and read correctly. It's proved that `race` and `amend` lose
-  none after that.
-- Telling that two spellings are one name.
-- What's printed, and the order of an amended sheet, which breaks ties. The printed ratings are
-  compared with a plain model.
-- That a correction is refused just when it should be, and that a preview prints and refuses what
-  the command would. Corrected clubs are compared with ones whose sheets were right all along.
-- That every saved change is read back from the log, and gives the same ratings.
-- Surviving a kill, a power loss or a failing disk at each file operation, and that nothing that was
-  reported or shown is lost, even through several such faults.
-- Noticing a log that's damaged or has lost its end, and commands that run at the same time.
-- That reports work on read-only media, or without the smaller of the log's two files. The media are
-  imitated by making syncs fail.
-- That a log that's cut at any byte goes on with just its whole changes, even if that's interrupted.
+## For programmers
+NOTES.md has the rules that must always hold, and the smaller ones that this page leaves out.
 
-## The code
-src/rating has the arithmetic and the club's rules, and can't reach a file. Its formula.stet states
-"How a rating moves" for the proofs, apart from the code that they check. src/storage keeps the log,
-and src/command reads the command line and words the answers. Each command replays the whole log,
-which takes about 0.1 s for 3,000 races of 50 boats.
+- src/rating has the arithmetic and the club's rules, and can't reach a file. Start at `Club.apply`
+  in club.stet, which every change goes through. formula.stet, promises.stet and specs.stet are only
+  for the proofs, and are kept apart from the code that they check.
+- src/storage keeps the write-ahead log. logbook.stet saves and loads, and opening.stet says what
+  happens to a log that isn't sound.
+- src/command reads the command line and words the answers.
+- src/tests runs the whole command on a simulated machine, with a file for each subject. test/run.sh
+  runs the built program, and so does slow/long_record.sh, which has to be run by hand.
 
-A correction logs every race that it scores again. For the first of those 3,000, it takes about
-0.2 s, adds 7 MB to the log, and adds about 0.04 s to each later command. With a window that spans
-the whole record, it takes about half a minute. slow/long_record.sh tries a record of that length,
-and has to be run by hand.
+Check a change with `stet prove --thorough`, and then `stet test --thorough --scripts`.
+
+Each command replays the whole log, which takes about 0.1 s for 3,000 races of 50 boats. A
+correction logs every race that it scores again. For the first of those 3,000, it takes about 0.2 s,
+adds 7 MB to the log, and adds about 0.04 s to each later command. With a window that spans the
+whole record, it takes about half a minute.
