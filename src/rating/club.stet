@@ -135,6 +135,11 @@ pub fn Club.apply(edit self, take change: Change) fails Refusal {
     promises.rerate(old self, self, boat, rating, succeeds)
   }
 
+  // Only a race that's in the record can be corrected.
+  claim if succeeds and old change is :correct(correction) {
+    specs.has_race(old @races, correction.race.key)
+  }
+
   // Undo puts the ratings back. These are apart from its other promise, which makes them quick to
   // prove.
   claim if succeeds and old change is :undo_race(_) and (old @races).last() is some(race) {

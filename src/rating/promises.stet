@@ -83,13 +83,12 @@ pub spec fn has_the_earlier_ratings(was: Club, now: Club) -> Bool {
 
 // A correction takes effect whole: its races replace the one that it names and all after that.
 pub spec fn correct(was: Club, now: Club, correction: Correction, is_accepted: Bool) -> Bool {
-  (if is_accepted { specs.has_race(was.races, correction.race.key) })
-    and every at, race in was.races {
-      if race.name.key == correction.race.key {
-        is_accepted == specs.correction_keeps_the_rules(was, at, correction)
-          and if is_accepted { identical(now.races, was.races[..at] + correction.rescored) }
-      }
+  every at, race in was.races {
+    if race.name.key == correction.race.key {
+      is_accepted == specs.correction_keeps_the_rules(was, at, correction)
+        and if is_accepted { identical(now.races, was.races[..at] + correction.rescored) }
     }
+  }
 }
 
 // Any boat in the club can be rerated, after the races so far, and then has just that rating.
